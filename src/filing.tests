@@ -1,0 +1,30 @@
+import ./samples { bookmarks_tagged }
+
+const loose = Rules { max_depth: 3, threshold: 80 }
+
+// Describes each folder, and how many links are directly in it. The unsorted folder has no name.
+fn homes(groups: [(Int, Str)], rules: Rules = loose) -> Text {
+  by_folder = organize(bookmarks_tagged(groups), rules).group_by(filed => filed.folder.join("/"))
+  by_folder.map((folder, filed) => "{folder}={filed.size}").join(" ")
+}
+
+expect homes([]) == ""
+expect homes([(2, "")]) == "=2"
+
+test "a link goes as deep as its tags and the limit allow" {
+  groups = [(2, "django python code"), (3, "python code"), (4, "code")]
+  expect homes(groups) == "code/python/django=2 code/python=3 code=4"
+  expect homes(groups, Rules { ..loose, max_depth: 2 }) == "code/python=5 code=4"
+  expect homes(groups, Rules { ..loose, max_depth: 1 }) == "code=9"
+}
+
+test "a link stays out of a broader folder whose tag it lacks" {
+  expect homes([(8, "python code"), (2, "python"), (9, "code")]) == "code/python=8 python=2 code=9"
+}
+
+test "between unrelated tags, the deeper wins, then the rarer, and then the first by name" {
+  expect homes([(1, "rare python code"), (4, "python code"), (9, "code"), (1, "rare")])
+    == "code/python=5 code=9 rare=1"
+  expect homes([(1, "later soup"), (5, "later"), (2, "soup")]) == "soup=3 later=5"
+  expect homes([(3, "b a")]) == "a=3"
+}
