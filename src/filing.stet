@@ -4,7 +4,7 @@ import ./links { Bookmark, Link }
 
 pub type Positive = Int where it >= 1
 
-pub data Rules { max_depth: Positive, threshold: Percent }
+pub data Rules { max_depth: Positive, min_links: Positive, threshold: Percent }
 
 // The names of a folder and those around it, from the top down. The unsorted folder's is empty.
 pub type FolderPath = List<Text>
@@ -29,14 +29,41 @@ pub fn organize(bookmarks: [Bookmark], rules: Rules) -> List<FiledLink> {
   claim every filed in result { filed.folder.size <= rules.max_depth }
 
   merged = links.merge(bookmarks)
-  tags = hierarchy.infer(merged, rules.threshold, (_, _) => true)
-  merged.map(link => file(link, tags, rules.max_depth))
+  tags = hierarchy.infer(merged, rules.threshold, (_, link_count) => link_count >= rules.min_links)
+  folders = choose_folders(merged, tags, rules)
+  merged.map(link => file(link, tags, folders, rules.max_depth))
 }
 
-fn file(link: Link, tags: Hierarchy, max_depth: Positive) -> FiledLink {
+// Returns the folders that are large enough to keep, counting the links in their subfolders.
+//
+// The folders take turns in order of preference, so each comes before its parent. One that's kept
+// takes all the links that are still waiting for it. A tiny one leaves them to their next choice,
+// which is its parent unless they have a better one.
+fn choose_folders(all_links: [Link], tags: Hierarchy, rules: Rules) -> Set<FolderPath> {
+  var candidates = Map<FolderPath, List<Size>>()
+  for position, link in all_links {
+    for path in possible_homes(link, tags, rules.max_depth) {
+      candidates.get_or_insert(path, []).push(position)
+    }
+  }
+
+  var kept = Set<FolderPath>(), has_home = List.filled(all_links.size, false)
+  for path in candidates.keys().sorted_by(path => preference(path, tags)) {
+    waiting = candidates[path].filter(position => not has_home[position])
+    if waiting.size < rules.min_links and not kept.has(path) { continue }
+    for position in waiting { has_home[position] = true }
+
+    // The folders around a large one are large too.
+    for depth in 1..=path.size { kept.add(path[..depth]) }
+  }
+
+  kept
+}
+
+fn file(link: Link, tags: Hierarchy, folders: Set<FolderPath>, max_depth: Positive) -> FiledLink {
   claim identical(result.link, link) and result.folder.size <= max_depth
 
-  choices = possible_homes(link, tags, max_depth)
+  choices = possible_homes(link, tags, max_depth).filter(path => folders.has(path))
   FiledLink { link, folder: choices.min_by(path => preference(path, tags)) else [] }
 }
 

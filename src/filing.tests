@@ -1,6 +1,7 @@
 import ./samples { bookmarks_tagged }
 
-const loose = Rules { max_depth: 3, threshold: 80 }
+const loose = Rules { max_depth: 3, min_links: 1, threshold: 80 }
+const usual = Rules { ..loose, min_links: 3 }
 
 // Describes each folder, and how many links are directly in it. The unsorted folder has no name.
 fn homes(groups: [(Int, Str)], rules: Rules = loose) -> Text {
@@ -27,4 +28,22 @@ test "between unrelated tags, the deeper wins, then the rarer, and then the firs
     == "code/python=5 code=9 rare=1"
   expect homes([(1, "later soup"), (5, "later"), (2, "soup")]) == "soup=3 later=5"
   expect homes([(3, "b a")]) == "a=3"
+}
+
+test "a tiny folder is folded into its parent, and one at the top into the unsorted folder" {
+  expect homes([(2, "django python code"), (3, "python code"), (4, "code"), (2, "soup")], usual)
+    == "code/python=5 code=4 =2"
+}
+
+test "tiny folders can add up to a parent that's kept" {
+  expect homes([(2, "rust code"), (2, "python code")], usual) == "code=4"
+}
+
+test "a folder's size includes its subfolders" {
+  expect homes([(3, "python code"), (1, "code")], usual) == "code/python=3 code=1"
+}
+
+test "a link whose folder is too small after others have left goes to another of its tags" {
+  groups = [(2, "b a"), (1, "a"), (1, "b c"), (1, "b"), (4, "c")]
+  expect homes(groups, usual) == "a=3 c=5 =1"
 }
