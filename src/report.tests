@@ -1,0 +1,33 @@
+import ./links { Bookmark }
+import ./samples { bookmarks_tagged }
+
+fn report_on(bookmarks: [Bookmark]) -> Text {
+  rules = filing.Rules { max_depth: 2, min_links: 2, threshold: 80 }
+  write(filing.organize(bookmarks, rules), "Unsorted")
+}
+
+expect report_on(bookmarks_tagged([(2, "a"), (1, "")])) == "tag,folder,address,title\n"
+
+test "a tag is reported whether it was too deep, too rare or second best" {
+  groups = [
+    (2, "deep python code"),
+    (1, "python code Later"),
+    (1, "code"),
+    (1, "Later"),
+    (1, "odd"),
+  ]
+  expect report_on(bookmarks_tagged(groups)) == """
+    tag,folder,address,title
+    deep,code > python,https://example.com/0,
+    deep,code > python,https://example.com/1,
+    Later,code > python,https://example.com/2,
+    Later,Unsorted,https://example.com/4,
+    odd,Unsorted,https://example.com/5,
+
+    """
+}
+
+test "a title can't break its row or run as a formula" {
+  bookmark = Bookmark { key: "a:", address: "a:", title: "=SUM(\"1\",2)", tags: ["x"] }
+  expect report_on([bookmark]).lines()[1] == `x,Unsorted,a:,"'=SUM(""1"",2)"`
+}
