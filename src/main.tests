@@ -1,0 +1,117 @@
+// These tests run the real main on a simulated machine.
+import server/scenarios { CommandResult, check_all_or_nothing, read_file, run_command, write_file }
+
+const export = """
+  <DL><p>
+  <DT><A HREF="https://a.example" ADD_DATE="300" TAGS="code">A</A>
+  <DT><A HREF="https://b.example/" ADD_DATE="200" TAGS="code,rust,later">B</A>
+  <DT><A HREF="https://c.example/" TAGS="code">C</A>
+  <DT><A HREF="https://A.example/" ADD_DATE="100" TAGS="rust">A again</A>
+  <DT><A HREF="https://d.example/" ADD_DATE="400" TAGS="soup">D</A>
+  </DL><p>
+  """
+
+fn with_tool(scene: fn()) {
+  scenarios.run(main, autostart: false, files: [("in", export)], scene)
+}
+
+fn refusal(exit_code: Int, message: Str) -> CommandResult {
+  CommandResult { exit_code, stderr: "tagfolders: {message}\n" }
+}
+
+test "an export becomes a bookmark file, a report and a summary" with scenarios {
+  with_tool(() => {
+    expect run_command("in -o out -r lost --min-links 2") == CommandResult {
+      stderr: """
+        code (3)
+          rust (2)
+        Unsorted (1)
+        Filed 4 links, after merging 1 repeat.
+        The report lists 2 lost tags, on 2 links.
+
+        """,
+    }
+
+    expect read_file("out") == """
+      <!DOCTYPE NETSCAPE-Bookmark-file-1>
+      <META HTTP-EQUIV="Content-Type" CONTENT="text/html; charset=UTF-8">
+      <TITLE>Bookmarks</TITLE>
+      <H1>Bookmarks</H1>
+      <DL><p>
+          <DT><H3>code</H3>
+          <DL><p>
+              <DT><H3>rust</H3>
+              <DL><p>
+                  <DT><A HREF="https://a.example" ADD_DATE="100" TAGS="code,rust">A</A>
+                  <DT><A HREF="https://b.example/" ADD_DATE="200" TAGS="code,rust,later">B</A>
+              </DL><p>
+              <DT><A HREF="https://c.example/" TAGS="code">C</A>
+          </DL><p>
+          <DT><H3>Unsorted</H3>
+          <DL><p>
+              <DT><A HREF="https://d.example/" ADD_DATE="400" TAGS="soup">D</A>
+          </DL><p>
+      </DL><p>
+
+      """
+    expect read_file("lost") == """
+      tag,folder,address,title
+      later,code > rust,https://b.example/,B
+      soup,Unsorted,https://d.example/,D
+
+      """
+  })
+}
+
+test "the options shape the tree" with scenarios {
+  with_tool(() => {
+    expect run_command("in -o out -r lost").stderr.starts_with("code (3)\nUnsorted (1)\n")
+    expect run_command("in -o out -r lost --min-links 1 --depth 1").stderr
+      .starts_with("code (3)\nsoup (1)\nFiled")
+
+    write_file("more", "<A HREF=e: TAGS=rust></A><A HREF=f: TAGS=code></A>")
+    expect run_command("in more -o out -r lost --min-links 2").stderr
+      .starts_with("code (2)\nrust (3)\n")
+    expect run_command("in more -o out -r lost --min-links 2 --threshold 66").stderr
+      .starts_with("code (4)\n  rust (2)\n")
+  })
+}
+
+test "an output never replaces an export or the other output" with scenarios {
+  with_tool(() => {
+    expect run_command("in -o ./in -r lost") == refusal(2, "--out would overwrite an export")
+    expect run_command("in -o out -r in") == refusal(2, "--report would overwrite an export")
+    expect run_command("in -o out -r ./out") == refusal(2, "--out and --report name the same file")
+    expect read_file("in") == export
+    expect read_file("out") is none and read_file("lost") is none
+  })
+}
+
+test "nothing is saved if an export or an option is wrong" with scenarios {
+  with_tool(() => {
+    write_file("bad", "\n<A TAGS=x>")
+    expect run_command("in bad -o out -r lost") == refusal(1, "bad: line 2: a link has no address")
+    expect run_command("in gone -o out -r lost") == refusal(2, "gone: no such file or folder")
+    for wrong in ["", "in --depth 0", "in --min-links 0", "in --threshold 101"] {
+      expect run_command("{wrong} -o out -r lost").exit_code == 2
+    }
+
+    expect read_file("out") is none and read_file("lost") is none
+  })
+}
+
+test "there's no bookmark file unless the report was saved" with scenarios {
+  with_tool(() => {
+    expect run_command("in -o out -r gone/lost")
+      == refusal(3, "can't save gone/lost: no such file or folder")
+    expect read_file("out") is none
+  })
+}
+
+test "whatever fails, each output is the old one or the new one" with scenarios {
+  with_tool(() => {
+    write_file("out", "old bookmarks")
+    write_file("lost", "old report")
+    check_all_or_nothing("in -o out -r lost", ignored_files: [each("out", "lost")])
+  })
+}
