@@ -13,6 +13,7 @@ import ./hierarchy { Percent }
 import ./html_writer
 import ./links { Bookmark }
 import ./report
+import ./spelling
 
 // Turns tagged bookmarks into a folder tree that a browser can import.
 data Options {
@@ -62,7 +63,7 @@ fn run(options: Options) {
     threshold: options.threshold,
   }
 
-  collection = filing.organize(bookmarks, rules)
+  collection = filing.organize(spelling.unify(bookmarks), rules)
   totals = describe_totals(bookmarks.size, collection)
 
   // The report goes first, so that there's never a new bookmark file without one.

@@ -5,7 +5,7 @@ const export = """
   <DL><p>
   <DT><A HREF="https://a.example" ADD_DATE="300" TAGS="code">A</A>
   <DT><A HREF="https://b.example/" ADD_DATE="200" TAGS="code,rust,later">B</A>
-  <DT><A HREF="https://c.example/" TAGS="code">C</A>
+  <DT><A HREF="https://c.example/" TAGS="Code">C</A>
   <DT><A HREF="https://A.example/" ADD_DATE="100" TAGS="rust">A again</A>
   <DT><A HREF="https://d.example/" ADD_DATE="400" TAGS="soup">D</A>
   </DL><p>
