@@ -4,3 +4,9 @@ test "an old export is read in the character set that it names, and none is gues
   expect read(concat([meta, link]))[0].title == "café"
   expect read(link) fails BadExport { .. }
 }
+
+test "the format is told from the contents" {
+  start = each("", "\u{feff}", " \n")
+  export = each(`[{"href":"a:","time":"2020-01-01T00:00:00Z","tags":"x"}]`, "<A HREF=a: TAGS=x>")
+  expect read(start + export)[0].tags == ["x"]
+}

@@ -17,7 +17,7 @@ import ./spelling
 
 // Turns tagged bookmarks into a folder tree that a browser can import.
 data Options {
-  exports: Exports,         // bookmark files to read
+  exports: Exports,         // bookmark HTML files, or Pinboard's JSON
   out: cli.File,            // where to save the bookmark file
   report: cli.File,         // where to save the tags that the folders don't express, as CSV
   depth: Positive = 3,      // how many levels of folders there may be
