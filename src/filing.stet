@@ -1,10 +1,21 @@
 // Gives each link one home.
+import unicode
 import ./hierarchy { Hierarchy, Percent }
 import ./links { Bookmark, Link }
 
 pub type Positive = Int where it >= 1
 
-pub data Rules { max_depth: Positive, min_links: Positive, threshold: Percent }
+pub data Rules {
+  max_depth: Positive,
+  min_links: Positive,
+  threshold: Percent,
+  ignored_tags: List<Text> = [],
+}
+
+fn Rules.allows_folder(self, tag: Str, link_count: Size) -> Bool {
+  link_count >= @min_links
+    and not @ignored_tags.any(ignored => unicode.name_key(ignored) == unicode.name_key(tag))
+}
 
 // The names of a folder and those around it, from the top down. The unsorted folder's is empty.
 pub type FolderPath = List<Text>
@@ -29,7 +40,7 @@ pub fn organize(bookmarks: [Bookmark], rules: Rules) -> List<FiledLink> {
   claim every filed in result { filed.folder.size <= rules.max_depth }
 
   merged = links.merge(bookmarks)
-  tags = hierarchy.infer(merged, rules.threshold, (_, link_count) => link_count >= rules.min_links)
+  tags = hierarchy.infer(merged, rules.threshold, (tag, count) => rules.allows_folder(tag, count))
   folders = choose_folders(merged, tags, rules)
   merged.map(link => file(link, tags, folders, rules.max_depth))
 }

@@ -47,3 +47,9 @@ test "a link whose folder is too small after others have left goes to another of
   groups = [(2, "b a"), (1, "a"), (1, "b c"), (1, "b"), (4, "c")]
   expect homes(groups, usual) == "a=3 c=5 =1"
 }
+
+test "an ignored tag names no folder, and doesn't use up a level" {
+  groups = [(3, "toread code"), (3, "toread")]
+  expect homes(groups, Rules { ..usual, max_depth: 1 }) == "toread=6"
+  expect homes(groups, Rules { ..usual, max_depth: 1, ignored_tags: ["ToRead"] }) == "code=3 =3"
+}

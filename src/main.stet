@@ -23,10 +23,17 @@ data Options {
   depth: Positive = 3,      // how many levels of folders there may be
   min_links: Positive = 3,  // fold a folder with fewer links than this into its parent
   threshold: Percent = 80,  // nest a tag if this percentage of its links have a broader one
+  ignore: List<Text>,       // make no folder for this tag, such as toread
 }
 
 Options is cli.Cli {
-  exports as "EXPORT", out as "-o --out FILE", report as "-r --report FILE"
+  exports as "EXPORT",
+  out as "-o --out FILE",
+  report as "-r --report FILE",
+  ignore as "--ignore TAG",
+  depth as "--depth N",
+  min_links as "--min-links N",
+  threshold as "--threshold PERCENT"
 }
 
 type Exports = List<cli.File> where it.size > 0
@@ -61,6 +68,7 @@ fn run(options: Options) {
     max_depth: options.depth,
     min_links: options.min_links,
     threshold: options.threshold,
+    ignored_tags: options.ignore,
   }
 
   collection = filing.organize(spelling.unify(bookmarks), rules)

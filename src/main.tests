@@ -77,6 +77,14 @@ test "the options shape the tree" with scenarios {
   })
 }
 
+test "an ignored tag is still reported" with scenarios {
+  with_tool(() => {
+    expect run_command("in -o out -r lost --min-links 2 --ignore code --ignore soup").stderr
+      .starts_with("rust (2)\nUnsorted (2)\n")
+    expect (read_file("lost") else "").contains("code,rust,https://b.example/,B\n")
+  })
+}
+
 test "an output never replaces an export or the other output" with scenarios {
   with_tool(() => {
     expect run_command("in -o ./in -r lost") == refusal(2, "--out would overwrite an export")
