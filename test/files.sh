@@ -1,0 +1,20 @@
+#!/bin/sh
+# Tries the built program, $PROGRAM, on real links and pipes. It runs in an empty folder.
+set -eu
+
+echo '<DL><DT><A HREF="https://a.example/" TAGS="x">A</A></DL>' > export.html
+cp export.html original.html
+ln -s export.html soft.html
+ln export.html hard.html
+
+for name in soft.html hard.html "$PWD/export.html"; do
+  code=0
+  "$PROGRAM" export.html --out "$name" --report lost.csv 2> err || code=$?
+  test "$code" = 2
+  grep -qF 'would overwrite an export' err
+  cmp export.html original.html
+done
+
+"$PROGRAM" export.html --out saved.html --report lost.csv 2> err
+cat export.html | "$PROGRAM" /dev/stdin --out /dev/stdout --report lost.csv 2> err | cat > piped.html
+cmp saved.html piped.html
