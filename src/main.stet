@@ -76,6 +76,9 @@ fn run(options: Options) {
 
   // The report goes first, so that there's never a new bookmark file without one.
   save(options.report, report.write(collection, folders.unsorted_name(collection)))
+
+  // Some names only turn out to be the same once the file exists, as with a link that was dangling.
+  check_outputs(options)
   top = folders.build(collection)
   save(options.out, html_writer.write(top))
 

@@ -15,6 +15,13 @@ for name in soft.html hard.html "$PWD/export.html"; do
   cmp export.html original.html
 done
 
+ln -s new.csv dangling.html
+code=0
+"$PROGRAM" export.html --out dangling.html --report new.csv 2> err || code=$?
+test "$code" = 2
+grep -qF 'name the same file' err
+grep -qF 'tag,folder' new.csv
+
 "$PROGRAM" export.html --out saved.html --report lost.csv 2> err
 cat export.html | "$PROGRAM" /dev/stdin --out /dev/stdout --report lost.csv 2> err | cat > piped.html
 cmp saved.html piped.html
