@@ -17,3 +17,28 @@
 4. Every tag that's missing from a link's folder path is reported, and no other is.
 5. No folder is deeper than I allowed, and none but the unsorted folder is tiny.
 6. My export is never overwritten.
+
+## Other rules that a user would notice
+- Of two tags that are on equally many links, neither goes inside the other.
+- A tie between parents goes to the one that shares more links. Any tie that's left, between parents
+  or homes, goes to the first in byte order, so the order of the input doesn't change the tree.
+- A tag is shown in its most used spelling. Accents count, and runs of spaces don't.
+- A space or a non-ASCII character after an address's host is the same as its percent escape.
+  Anything but a valid http, https or ftp address is only the same as its exact text.
+- A merged link has the first spelling of its address in the input, the first title that isn't
+  empty, and all of its distinct notes.
+- Icons, keywords, and flags such as private and unread aren't kept. Tags stay in the `TAGS`
+  attribute, so the output can be converted again.
+- A date that's missing, zero or negative is unknown, and never counts as the earliest. A link with
+  no known date is written without one. One that's too large to be in seconds is read as
+  milliseconds or microseconds.
+- An export is refused whole, and nothing is saved, if it's cut short, isn't in UTF-8 or a character
+  set that it names, or has a link with no address or an unreadable date.
+- Folders come before links, in order of name, with the unsorted folder last. Links are oldest
+  first, with the undated ones last.
+- The unsorted folder is left out if it's empty, and is called `Unsorted 2` if a tag's folder at the
+  top has its name.
+- In the report, a cell that a spreadsheet would run as a formula gets a `'` in front.
+- Each output is replaced whole or not at all, the report first. If the second save fails, the new
+  report is left beside the old bookmark file.
+- The outline and the totals go to standard error.
