@@ -9,6 +9,10 @@
   like it. One tag can therefore name several folders.
 - **Are `Python` and `python` one tag?** Yes. "A tag it really had" ignores case.
 - **Do the folders in an export count as tags?** No, and they aren't kept.
+- **Is a link inside a title or a note a bookmark, if the exporter didn't escape it?** No, it stays
+  in the text. But one that has a date or tags, follows a `<DT>`, or is introduced just as the
+  bookmark before it was (by `<li>`, or by nothing) can't be told from a bookmark, so it's read as
+  one. An extra link does less harm than a lost one.
 
 ## Rules that must always hold
 1. Each distinct address appears exactly once. None is lost, and none is made up.
@@ -27,6 +31,9 @@
   Anything but a valid http, https or ftp address is only the same as its exact text.
 - A merged link has the first spelling of its address in the input, the first title that isn't
   empty, and all of its distinct notes.
+- In an HTML export, markup in a title or a note is kept as text, except for `b`, `strong`, `i`, `em`,
+  `p` and `br` tags, and any of the format's own tags or comments at the very end of a note. A title
+  runs to the last `</A>` on its line.
 - Icons, keywords, and flags such as private and unread aren't kept. Tags stay in the `TAGS`
   attribute, so the output can be converted again.
 - A date that's missing, zero or negative is unknown, and never counts as the earliest. A link with

@@ -2,44 +2,46 @@
 import html
 import scan
 import ./entries { BadExport, Entry }
+import ./html_layout { Mark }
 import ./links { Bookmark }
 
-// A link whose title or note is still being read.
-type OpenLink {
-  tag: html.Tag,
-  offset: Size,
-  title: Text = "",
-  note: Text = "",
-  part: Part = :title,
-}
-
-type Part = title | after_title | note
+// A link whose note may be still to come.
+type OpenLink { tag: html.Tag, offset: Size, lead: Mark?, title: Text, note: Text = "" }
 
 pub fn read(source: Str) -> List<Bookmark> {
   var bookmarks = List<Bookmark>(), open: OpenLink? = none
-  var tokens = html.tokenizer(source), open_lists = 0, has_list = false
-  loop {
-    offset = tokens.position
-    token = tokens.next() else break
-    if ends_link(token) and open.take() is some(link) { bookmarks.push(link.finish(source)) }
+  var at: Size = 0, open_lists = 0, has_list = false
+  while html_layout.next_tag(source, at) is some(start) {
+    at = start + 1
+    if source[start..].starts_with("<!--") {
+      at += source[at..].find_bytes("-->") else fail cut_short("a comment")
+      continue
+    }
 
-    match token {
-      :start(tag) if tag.name == "a" => open = OpenLink { tag, offset }
-      :start(tag) if tag.name == "dl" => {
+    mark = html_layout.mark_at(source, start) else continue
+    if ends_link(mark) and open.take() is some(link) { bookmarks.push(link.finish(source)) }
+
+    match mark {
+      :link => open = read_link(source, start, edit at)
+      :note => if edit open is some(link) { link.read_note(source, edit at) }
+      :heading => if html_layout.lead_of(source, start) == :term {
+        at = html_layout.heading_end(source, at)
+      }
+      :list => {
         open_lists += 1
         has_list = true
       }
-      :end("dl") => open_lists -= 1
-      else => if edit open is some(link) { link.add(token) }
+      :list_end => open_lists -= 1
+      // A note that ends with </dl> seems to close a list. This entry shows that one is still open.
+      :term => if has_list { open_lists = max(open_lists, 1) }
+      :item | :link_end => {}
     }
   }
 
   if open is some(link) { bookmarks.push(link.finish(source)) }
 
   // Converting the first half of a download would lose the other half without a word.
-  if open_lists > 0 {
-    fail BadExport { message: "it's cut short: a <DL> list is never closed" }
-  }
+  if open_lists > 0 { fail cut_short("a <DL> list") }
 
   if not has_list and bookmarks.is_empty() {
     fail BadExport { message: "it isn't a bookmark export" }
@@ -48,23 +50,27 @@ pub fn read(source: Str) -> List<Bookmark> {
   bookmarks
 }
 
-fn ends_link(token: html.Token) -> Bool {
-  match token {
-    :start(tag) => tag.name is "a" | "dt" | "dl" | "h3"
-    :end(name) => name == "dl"
-    :text(_) | :comment(_) => false
-  }
+fn cut_short(part: Str) -> BadExport {
+  BadExport { message: "it's cut short: {part} is never closed" }
 }
 
-fn OpenLink.add(edit self, token: html.Token) {
-  match token {
-    :text(text) if @part is :title => @title.add(text)
-    :text(text) if @part is :note => @note.add(text)
-    :end("a") if @part is :title => @part = :after_title
-    :start(tag) if tag.name == "dd" => @part = :note
-    :start(tag) if tag.name == "br" and @part is :note => @note.add("\n")
-    else => {}
-  }
+fn ends_link(mark: Mark) -> Bool { mark is :link | :term | :heading | :list | :list_end }
+
+// Reads the tag at `offset` and the title after it, and moves `at` past them.
+fn read_link(source: Str, offset: Size, edit at: Size) -> OpenLink {
+  var tokens = html.tokenizer(source[offset..])
+  some(:start(tag)) = tokens.next() else fail cut_short("an <A> tag")
+  lead = html_layout.lead_of(source, offset)
+  from = offset + tokens.position
+  at = html_layout.title_end(source, from, lead)
+  OpenLink { tag, offset, lead, title: html_layout.plain_text(source[from..at]) }
+}
+
+// Reads the note whose <DD> has begun before `at`, and moves `at` past it.
+fn OpenLink.read_note(edit self, source: Str, edit at: Size) {
+  end = html_layout.note_end(source, at, @lead)
+  @note.add(html_layout.plain_text(source[at..end].cut('>').1 else ""))
+  at = end
 }
 
 fn OpenLink.finish(self, source: Str) -> Bookmark {

@@ -64,3 +64,47 @@ test "a damaged export doesn't cause a panic" (position: u16, inserted: Text) {
   at = Int(position) % firefox_export.size
   _ = read("{firefox_export[..at]}{inserted}{firefox_export[at..]}") catch BadExport(_) {}
 }
+
+fn addresses_read(entries: Str) -> Text {
+  read("<DL><p>\n{entries}\n</DL><p>\n").map(bookmark => bookmark.address).join(" ")
+}
+
+test "markup in a title doesn't hide the links after it" {
+  markup = each("<title>", "<!--", "<script>", "<a>", "<dl>", "</dl>")
+  closing = "--> </title> </script>"
+  expect addresses_read(
+    "<DT><A HREF=a>{markup}</A>\n<DT><A HREF=b></A>\n<DT><A HREF=c>{closing}</A>"
+  ) == "a b c"
+}
+
+test "a link in a note stays in the note" {
+  note = `See <a href="z">this</a> and <ul><li><a href="y">that</a></ul>`
+  expect read("<DL><DT><A HREF=a>A</A>\n<DD>{note}\n</DL>").map(link => link.note) == [note]
+}
+
+test "a link after a note is a bookmark if it's introduced as one, or has a date or tags" {
+  link = each("<dt> <a href=b>", `<DT><A HREF="b" ICON="<svg>">`, "<A HREF=b TAGS=x>")
+  expect addresses_read("<DT><A HREF=a>A</A>\n<DD>A note\n{link}B</A>") == "a b"
+  expect addresses_read("<A HREF=a>A</A>\n<DD>A note\n<A HREF=b>B</A>") == "a b"
+}
+
+test "a link that's outside any title or note is a bookmark, unless it's in a comment" {
+  expect addresses_read("<DT><A HREF=a>A</A>\n<A HREF=b>B</A>") == "a b"
+  expect addresses_read("<DT><A HREF=a>A</A>\n<!-- <DT><A HREF=b>B</A> -->") == "a"
+}
+
+test "a title that isn't closed ends at its note, or at the next entry" {
+  links = read("<DL><DT><A HREF=a>A\n<DD>Note\n<DT><A HREF=b>B\n<DT><A HREF=c>C\n</DL>")
+  expect links.map(link => "{link.title}/{link.note}") == ["A/Note", "B/", "C/"]
+}
+
+test "a bookmarklet can hold the format's own tags" {
+  script = "javascript:write('<DL><DT><A HREF=x>x</A>')"
+  expect addresses_read("<DT><A HREF=a></A>\n<DD>\n<DT><A HREF=\"{script}\"></A>") == "a {script}"
+}
+
+test "a note that ends with </dl> doesn't hide that the export is cut short" {
+  start = "<DL>\n<DT><A HREF=a>A</A>\n<DD><dl><dt>x</dl>\n<DT><A HREF=b>B</A>\n"
+  expect read(start + "</DL>").size == 2
+  expect read(start) fails BadExport { .. }
+}

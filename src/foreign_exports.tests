@@ -1,0 +1,136 @@
+// Checks that each link of an export, and nothing else, becomes a bookmark. The exports are laid
+// out as other programs do it, and nothing in their titles, notes and folder names is escaped.
+import ./entries { BadExport }
+import ./html_reader
+
+table Markup   | text: Str {
+  word         | "word"
+  less_than    | "a<b"
+  generic      | "Vec<T>"
+  mail         | "<a@b.example>"
+  link         | `<a href="https://other.example/">there</a>`
+  capital_link | `<A HREF="https://other.example/">there</A>`
+  bare_link    | "<a>"
+  link_end     | "</a>"
+  cut_link     | `<a href="https://oth`
+  cut_tag      | "<img alt='"
+  comment      | "<!--"
+  comment_end  | "-->"
+  script       | "<script>"
+  title        | "<title>"
+  textarea     | "<textarea>"
+  plaintext    | "<plaintext>"
+  cdata        | "<svg><![CDATA["
+  list         | "<dl>"
+  list_end     | "</DL>"
+  term         | "<dt>"
+  named_term   | `<dt><a name="x">`
+  definition   | "<dd>"
+  heading      | "<h3>"
+  item         | "<ul><li>"
+}
+
+type Words = List<Markup> where it.size <= 4
+
+data Saved { title: Words, note: Words?, has_details: Bool }
+type Step = link(Saved) | enter_folder(name: Words, description: Words?) | leave_folder | separator
+
+table Layout | line_end: Str | footer: Str {
+  browser    | "\n"          | ""
+  windows    | "\r\n"        | ""
+  delicious  | "\n"          | "<!-- fe01 uncompressed -->\n"
+  one_line   | ""            | ""
+}
+
+// A word follows each piece, so that two of them don't add up to the start of a real entry.
+fn written(words: Words) -> Text { words.map(word => "{word.text} x").join(" ") }
+
+// What a bookmark should say: its address, title, note, date in seconds and tags.
+type Summary = (Text, Text, Text, Int?, List<Text>)
+
+fn summaries(export: Str) -> List<Summary> {
+  html_reader.read(export).map(read => {
+    (read.address, read.title, read.note, read.saved?.seconds(), read.tags)
+  })
+}
+
+data Export { text: Text, links: List<Summary> = [] }
+
+fn Export.add_link(edit self, saved: Saved, line_end: Str) {
+  number = @links.size + 1
+  details = if saved.has_details { " ADD_DATE=\"{number}\" TAGS=\"<t>,t{number}\"" } else { "" }
+  @text.add("<DT><A HREF=\"a:{number}\"{details}>{written(saved.title)}</A>{line_end}")
+  if saved.note is some(note) { @text.add("<DD>{written(note)}{line_end}") }
+
+  (title, note) = (written(saved.title), written(saved.note else []))
+  @links.push(
+    if saved.has_details {
+      ("a:{number}", title, note, number, ["<t>", "t{number}"])
+    } else {
+      ("a:{number}", title, note, none, [])
+    }
+  )
+}
+
+fn export_of(steps: [Step], layout: Layout) -> Export {
+  end = layout.line_end
+  var export = Export { text: "<TITLE>Bookmarks</TITLE>{end}<DL><p>{end}" }, depth = 0
+  for step in steps {
+    match step {
+      :link(saved) => export.add_link(saved, end)
+      :enter_folder(name, description) => {
+        export.text.add("<DT><H3 ADD_DATE=\"7\">{written(name)}</H3>{end}")
+        if description is some(words) { export.text.add("<DD>{written(words)}{end}") }
+        export.text.add("<DL><p>{end}")
+        depth += 1
+      }
+      :leave_folder => if depth > 0 {
+        export.text.add("</DL><p>{end}")
+        depth -= 1
+      }
+      :separator => export.text.add("<HR>{end}")
+    }
+  }
+
+  export.text.add("</DL><p>{end}".repeat(depth + 1) + layout.footer)
+  export
+}
+
+test "an export is read as just its own links" (steps: List<Step>, layout: Layout) {
+  export = export_of(steps, layout)
+  expect summaries(export.text) == export.links
+}
+
+test "no two pieces of markup lose a link or make one up between them" {
+  for first in Markup.all {
+    for second in Markup.all {
+      export = export_of(
+        [
+          :link(Saved { title: [first, second], note: [first], has_details: true }),
+          :link(Saved { title: [first], note: [first, second], has_details: false }),
+          :enter_folder([first], [second]),
+          :link(Saved { title: [second], note: [second], has_details: true }),
+        ],
+        :browser,
+      )
+      expect summaries(export.text) == export.links
+    }
+  }
+}
+
+test "an export that's cut short after any link is refused" (before: List<Step>, last: Saved) {
+  whole = export_of(before + [:link(Saved { ..last, note: none })], :browser).text
+  (kept, _) = whole.cut_last_text("</A>")
+  expect summaries(kept + "</A>\n") fails BadExport { .. }
+}
+
+test "Pocket's export, which has no <DT>, is read as just its own links" (titles: List<Words>) {
+  var export = "<h1>Unread</h1>\n<ul>\n<li><a href=a: time_added=5 tags=x>First</a></li>\n"
+  var links: List<Summary> = [("a:", "First", "", 5, ["x"])]
+  for number, title in titles {
+    export.add("<li><a href=\"a:{number}\">{written(title)}</a></li>\n")
+    links.push(("a:{number}", written(title), "", none, []))
+  }
+
+  expect summaries(export + "</ul>\n") == links
+}

@@ -1,0 +1,160 @@
+// Finds where a title or a note ends in a bookmark file.
+//
+// Some exporters don't escape these, so they can hold any markup, complete or not. A tokenizer
+// would take a link in a note for a bookmark, and would skip all the links after a stray `<script>`
+// or `<!--`. So this looks only for the few tags that give the file its shape.
+import html
+
+// The start of a tag that can be part of the file's shape.
+pub type Mark = link | link_end | term | item | note | heading | list | list_end
+
+table mark_named(name: Str) -> Mark? {
+  "a"   => :link
+  "/a"  => :link_end
+  "dt"  => :term
+  "li"  => :item
+  "dd"  => :note
+  "h3"  => :heading
+  "dl"  => :list
+  "/dl" => :list_end
+  else  => none
+}
+
+// Returns the name of the tag that `text` starts with, in lowercase. An end tag's has its slash.
+fn tag_name(text: Str) -> Text? {
+  rest = try text.strip_prefix("<")
+  start = if rest.starts_with("/") { 1 } else { 0 }
+  end = start + try rest[start..].find_in(name_ends)
+  if rest[end] == '<' { none } else { rest[..end].lower_ascii() }
+}
+
+const name_ends = ascii_set(" \t\r\n/<>")
+
+pub fn mark_at(source: Str, at: Size) -> Mark? { mark_named(try tag_name(source[at..])) }
+
+// Returns the position of the first `<` at or after `from`.
+pub fn next_tag(source: Str, from: Size) -> Size? { from + try source.bytes[from..].find('<') }
+
+// Returns the position of the tag that `text` ends with, but for spaces.
+fn last_tag(text: Str) -> Size? {
+  if text.trim_end().ends_with(">") { text.find_last('<') } else { none }
+}
+
+// Returns the tag that introduces an entry at `at`. Browsers write <DT>, and Pocket writes <li>.
+pub fn lead_of(source: Str, at: Size) -> Mark? {
+  mark = try mark_at(source, try last_tag(source[..at]))
+  if mark is :term | :item { mark } else { none }
+}
+
+// Returns where the next link or folder begins, in text that follows a link whose lead is `lead`.
+fn next_entry(source: Str, from: Size, lead: Mark?) -> Size {
+  var at = from
+  while next_tag(source, at) is some(start) {
+    if is_entry(source, start, lead) { return start }
+    at = start + 1
+  }
+
+  source.size
+}
+
+// A link in a title or a note is part of that text, unless it's introduced as bookmarks are, or it
+// has a date or tags.
+fn is_entry(source: Str, at: Size, usual_lead: Mark?) -> Bool {
+  mark = mark_at(source, at)
+  if mark == :heading { return lead_of(source, at) == :term }
+  if mark != :link { return false }
+
+  lead = lead_of(source, at)
+  is_introduced = lead == :term or lead == usual_lead
+
+  // This is how nearly every bookmark starts, and it saves reading the tag twice.
+  if is_introduced and source[at..].starts_with("<A HREF=") { return true }
+
+  // Stopping at the next `<` keeps an unclosed quote from taking the next bookmark's attributes.
+  var tokens = html.tokenizer(source[at..next_tag(source, at + 1) else source.size])
+  some(:start(tag)) = tokens.next() else return is_introduced
+  (is_introduced and tag.get("href") is not none)
+    or tag.attributes.any(((name, _)) => name is "add_date" | "time_added" | "tags")
+}
+
+// Returns where the title that begins at `from` ends. That's at the last </A> on the line that has
+// the first, since a title can hold links of its own.
+pub fn title_end(source: Str, from: Size, lead: Mark?) -> Size {
+  text = source[..next_entry(source, from, lead)]
+  var end = find_mark(text, from, :link_end) else {
+    return find_mark(text, from, :note) else note_end(source, from, lead)
+  }
+
+  while find_mark(text, end + 1, :link_end) is some(later) {
+    between = (text[end..later].cut('>').1 else "").trim_start()
+    if text[end..later].find_in(ascii_set("\r\n")) is not none { break }
+    if mark_at(between, 0) is some(:note | :list_end) { break }
+    end = later
+  }
+
+  end
+}
+
+// Returns where the note that begins at `from` ends. Nothing marks that, so it runs up to the tags
+// that come before the next entry. The last note ends with the last list.
+pub fn note_end(source: Str, from: Size, lead: Mark?) -> Size {
+  var text = source[from..next_entry(source, from, lead)]
+  if from + text.size == source.size {
+    text = text[..find_last_mark(text, :list_end) else text.size]
+  }
+
+  while last_tag(text) is some(at) and is_between_entries(text[at..].trim_end()) {
+    text = text[..at]
+  }
+
+  from + text.size
+}
+
+fn is_between_entries(tag: Str) -> Bool {
+  tag.lower_ascii() is "<dt>" | "</dt>" | "</dd>" | "</dl>" | "<p>" | "</p>" | "<hr>"
+    or (tag.starts_with("<!--") and tag.ends_with("-->"))
+}
+
+// Returns where a folder's name and description end, which is where its list begins.
+pub fn heading_end(source: Str, from: Size) -> Size {
+  text = source[from..next_entry(source, from, :term)]
+  from + (find_last_mark(text, :list) else 0)
+}
+
+fn find_mark(text: Str, from: Size, mark: Mark) -> Size? {
+  var at = try next_tag(text, from)
+  while mark_at(text, at) != mark { at = try next_tag(text, at + 1) }
+  at
+}
+
+fn find_last_mark(text: Str, mark: Mark) -> Size? {
+  var at = try text.find_last('<')
+  while mark_at(text, at) != mark { at = try text[..at].find_last('<') }
+  at
+}
+
+// Decodes a title or a note. Markup stays as it's written, as in `Vec<T>`, except for the tags that
+// only format text.
+pub fn plain_text(written: Str) -> Text {
+  var plain = "", from = 0, at = 0
+  while next_tag(written, at) is some(start) {
+    at = start + 1
+    end = start + 1 + (written[start..].first_bytes(longest_formatting).find('>') else continue)
+    replacement = formatting(written[start..end].lower_ascii()) else continue
+    plain.add(html.unescape(written[from..start]))
+    plain.add(replacement)
+    from = end
+  }
+
+  plain + html.unescape(written[from..])
+}
+
+const longest_formatting = "</strong>".size
+
+table formatting(tag: Str) -> Str? {
+  "<br>" or "<br/>" or "<br />"                => "\n"
+  "<b>" or "</b>" or "<strong>" or "</strong>" => ""
+  "<i>" or "</i>" or "<em>" or "</em>"         => ""
+  "<p>" or "</p>"                              => ""
+  else                                         => none
+}
