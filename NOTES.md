@@ -40,7 +40,8 @@
   no known date is written without one. One that's too large to be in seconds is read as
   milliseconds or microseconds.
 - An export is refused whole, and nothing is saved, if it's cut short, isn't in UTF-8 or a character
-  set that it names, or has a link with no address or an unreadable date.
+  set that it names, or has a link with no address, an unreadable date, or a stray quote in its
+  address or tags.
 - Folders come before links, in order of name, with the unsorted folder last. Links are oldest
   first, with the undated ones last.
 - The unsorted folder is left out if it's empty, and is called `Unsorted 2` if a tag's folder at the

@@ -6,7 +6,17 @@
 import html
 
 // The start of a tag that can be part of the file's shape.
-pub type Mark = link | link_end | term | item | note | heading | list | list_end
+pub type Mark =
+  | link
+  | link_end
+  | term
+  | item
+  | note
+  | heading
+  | list
+  | list_end
+  | item_list
+  | item_list_end
 
 table mark_named(name: Str) -> Mark? {
   "a"   => :link
@@ -17,6 +27,8 @@ table mark_named(name: Str) -> Mark? {
   "h3"  => :heading
   "dl"  => :list
   "/dl" => :list_end
+  "ul"  => :item_list
+  "/ul" => :item_list_end
   else  => none
 }
 

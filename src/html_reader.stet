@@ -10,7 +10,7 @@ type OpenLink { tag: html.Tag, offset: Size, lead: Mark?, title: Text, note: Tex
 
 pub fn read(source: Str) -> List<Bookmark> {
   var bookmarks = List<Bookmark>(), open: OpenLink? = none
-  var at: Size = 0, open_lists = 0, has_list = false
+  var at: Size = 0, open_lists = 0, open_item_lists = 0, has_list = false
   while html_layout.next_tag(source, at) is some(start) {
     at = start + 1
     if source[start..].starts_with("<!--") {
@@ -32,6 +32,8 @@ pub fn read(source: Str) -> List<Bookmark> {
         has_list = true
       }
       :list_end => open_lists -= 1
+      :item_list => open_item_lists += 1
+      :item_list_end => open_item_lists -= 1
       // A note that ends with </dl> seems to close a list. This entry shows that one is still open.
       :term => if has_list { open_lists = max(open_lists, 1) }
       :item | :link_end => {}
@@ -42,6 +44,7 @@ pub fn read(source: Str) -> List<Bookmark> {
 
   // Converting the first half of a download would lose the other half without a word.
   if open_lists > 0 { fail cut_short("a <DL> list") }
+  if open_item_lists > 0 and not has_list { fail cut_short("a <ul> list") }
 
   if not has_list and bookmarks.is_empty() {
     fail BadExport { message: "it isn't a bookmark export" }
@@ -73,7 +76,15 @@ fn OpenLink.read_note(edit self, source: Str, edit at: Size) {
   at = end
 }
 
+const never_in_names = ascii_set("\"'<&")
+
 fn OpenLink.finish(self, source: Str) -> Bookmark {
+  // A quote that isn't escaped ends its value early, and the rest turns into attributes. Reading on
+  // would cut the address short, or drop tags without reporting them.
+  if @tag.attributes.any(((name, _)) => name.find_in(never_in_names) is not none) {
+    fail @problem(source, "a link has a stray quote in its address or its tags")
+  }
+
   // Pocket calls the date TIME_ADDED.
   date = (@tag.get("add_date") else @tag.get("time_added") else "").trim()
   saved = parse_date(date)
@@ -99,7 +110,7 @@ const seconds_until_year_10000 = 253_402_300_800
 // The format counts seconds, but some exporters write milliseconds or microseconds. The unit is
 // taken to be the largest that gives a year of four digits.
 fn parse_date(text: Str) -> Moment? {
-  number = try text.to_int()
+  number = max(try text.to_int(), 0)
   for units_per_second in [1, 1000, 1_000_000] {
     seconds = number / units_per_second
     if seconds < seconds_until_year_10000 { return Moment.checked_from_seconds(seconds) }

@@ -37,7 +37,7 @@ test "a date may be in seconds, milliseconds or microseconds" {
 }
 
 test "an empty, zero or negative date is unknown" {
-  expect seconds_read("add_date='{each("", "0", "-11644473600")}'") is none
+  expect seconds_read("add_date='{each("", "0", "-11644473600", "-11644473600000000")}'") is none
 }
 
 test "a link that can't be understood is refused, with its line" {
@@ -107,4 +107,23 @@ test "a note that ends with </dl> doesn't hide that the export is cut short" {
   start = "<DL>\n<DT><A HREF=a>A</A>\n<DD><dl><dt>x</dl>\n<DT><A HREF=b>B</A>\n"
   expect read(start + "</DL>").size == 2
   expect read(start) fails BadExport { .. }
+}
+
+test "a link with a stray quote is refused, and not read without the rest of its address or tags" {
+  attributes = each(
+    `HREF="a:?q="x""`,
+    `HREF="a:?q="&page=2"`,
+    `HREF="a:" TAGS="12",vinyl"`,
+    `HREF='a:it's'`,
+    `HREF="a:`,
+  )
+  expect read("<DL>\n<DT><A {attributes}>A</A>\n<DT><A HREF=\"b:\">B</A>\n</DL>") fails BadExport {
+    message: "line 2: a link has a stray quote in its address or its tags",
+  }
+}
+
+test "Pocket's export is refused too if it's cut short" {
+  export = "<ul>\n<li><a href=a: tags=x>A</a></li>\n<li><a href=b: tags=x>B</a></li>\n</ul>"
+  expect read(export).size == 2
+  for size in 0..export.size { expect read(export[..size]) fails BadExport { .. } }
 }
