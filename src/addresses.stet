@@ -20,16 +20,26 @@ pub fn tidy(address: Str) -> Text {
 pub fn key(address: Str) -> Text { web_key(address) else address }
 
 fn web_key(address: Str) -> Text? {
-  escaped = try url.repair(address)
-  parts = try url.parse(escaped)
+  repaired = try url.repair(address)
+  parts = try url.parse(repaired)
   scheme = try parts.normalized_scheme()
   usual_port = try default_port(scheme)
   host = (try parts.raw_host).lower_ascii()
-  url.Parts {
-    ..parts,
+
+  // The rest comes from the address itself, since a repair escapes more than a browser does. It
+  // would make the fragments #a#b and #a%23b the same, which a page can tell apart.
+  after_scheme = try address.cut_text("://").1
+  rest = after_scheme[after_scheme.find_in(host_ends) else after_scheme.size..]
+  site = try url.Parts {
     raw_scheme: scheme[..],
+    userinfo: parts.userinfo,
     raw_host: host[..],
     port: if parts.port == usual_port { none } else { parts.port },
-    path: if parts.path == "" { "/" } else { parts.path },
+    path: if parts.path == "" { "/" } else { "" },
   }.text()
+
+  site + rest.percent_encode(sent_unescaped)
 }
+
+const host_ends = ascii_set("/?#")
+const sent_unescaped = ascii_set_where(c => c > ' ' and c is not '"' | '<' | '>')

@@ -6,6 +6,8 @@ test "spellings that a browser doesn't tell apart have one key" {
     ("https://a.example/?q", "https://a.example:443?q"),
     ("http://[::1]/", "http://[::1]:80"),
     ("https://a.example/K%C3%B6ln%20Dom", "https://a.example/Köln Dom"),
+    ("https://a.example/?q=%22%3Cb%3E%22", `https://A.example?q="<b>"`),
+    ("https://a.example/100%#a#b", "https://A.example:443/100%#a#b"),
   )
   expect key(first) == key(second)
 }
@@ -25,6 +27,12 @@ test "addresses that may be different pages have different keys" {
     "https://a.example/x#top",
     "https://a.example/x/y",
     "https://a.example/x%2Fy",
+    "https://a.example/x#a#b",
+    "https://a.example/x#a%23b",
+    "https://a.example/x?a|b",
+    "https://a.example/x?a%7Cb",
+    "https://a.example/100%",
+    "https://a.example/100%25",
     "https://münchen.example/x",
     "javascript://A",
     "javascript://a",
@@ -36,4 +44,18 @@ test "addresses that may be different pages have different keys" {
 test "a key is its own key" (rest: Text) {
   once = key(tidy("HTTP://A.example{rest}"))
   expect key(once) == once
+}
+
+const pieces: List<Text> = [
+  "a", "A", "/", "?", "#", "%", "%25", "%23", "%2F", "|", "%7C", "^", "%5E", "\\", "%5C", ".", "+",
+]
+
+test "no two plain ASCII endings share a key" {
+  var endings: List<Text> = [""]
+  for _ in 0..3 {
+    endings = endings.flat_map(start => pieces.map(piece => start + piece))
+  }
+
+  addresses = Set.of(endings.map(ending => "https://a.example/{ending}"))
+  expect Set.of(addresses.map(address => key(address))).size == addresses.size
 }
