@@ -58,6 +58,7 @@ pub fn Hierarchy.link_count(self, tag: Str) -> Size {
 // Returns `tag` and all the tags that it's inside, from the broadest down.
 pub fn Hierarchy.lineage(self, tag: Str) -> List<Text> {
   require @has(tag)
+  claim result.size > 0 and result[result.size - 1] == tag
 
   var lineage: List<Text> = [tag], current = tag
   while @nodes[current].parent is some(parent) {
