@@ -3,10 +3,53 @@ import ./links { Link }
 
 pub type Percent = Int where 1 <= it <= 100
 
-// A forest of tags. A parent is on more links than its child, so there are no cycles.
+// A forest of tags.
 pub type Hierarchy { nodes: Map<Text, Node> }
+  // A parent is on more links than its child, so there are no cycles.
+  claim every _, node in @nodes {
+    if node.parent is some(parent) {
+      @nodes.get(parent) is some(outer) and outer.link_count > node.link_count
+    }
+  }
 
 type Node { link_count: Size, parent: Text? }
+
+pub spec fn count_tagged(links: [Link], tag: Str) -> Int { links.count(link => link.tags.has(tag)) }
+
+spec fn count_shared(links: [Link], first: Str, second: Str) -> Int {
+  links.count(link => link.tags.has(first) and link.tags.has(second))
+}
+
+// Whether `outer` is on more links than `inner`, including `threshold` percent of inner's.
+spec fn is_broader_on(links: [Link], outer: Str, inner: Str, threshold: Int) -> Bool {
+  count_tagged(links, outer) > count_tagged(links, inner)
+    and 100 * count_shared(links, inner, outer) >= threshold * count_tagged(links, inner)
+}
+
+// Whether each tag is inside the narrowest one that's broader, and at the top if none is.
+pub spec fn Hierarchy.follows(self, links: [Link], threshold: Int) -> Bool {
+  every tag, node in @nodes {
+    node.link_count == count_tagged(links, tag)
+      and is_right_parent(node.parent, tag, @nodes, links, threshold)
+  }
+}
+
+spec fn is_right_parent<V>(
+  choice: Text?,
+  tag: Str,
+  tags: Map<Text, V>,
+  links: [Link],
+  threshold: Int,
+) -> Bool {
+  (if choice is some(parent) {
+    tags.has(parent) and is_broader_on(links, parent, tag, threshold)
+  })
+    and every other, _ in tags {
+      if is_broader_on(links, other, tag, threshold) {
+        choice is some(parent) and count_tagged(links, parent) <= count_tagged(links, other)
+      }
+    }
+}
 
 // Arranges the tags that `is_wanted` accepts, given each one's name and its number of links.
 //
@@ -14,31 +57,123 @@ type Node { link_count: Size, parent: Text? }
 // python and not straight inside programming. A tie goes to the one that shares more links with it,
 // and then to the first by name.
 pub fn infer(links: [Link], threshold: Percent, is_wanted: fn(Str, Size) -> Bool) -> Hierarchy {
-  var tagged = Map<Text, List<Size>>()
-  for position, link in links {
-    for tag in link.tags { tagged.get_or_insert(tag, []).push(position) }
+  claim every tag: Text {
+    count = count_tagged(links, tag)
+    result.has(tag) == (count > 0 and is_wanted(tag, count))
   }
 
+  claim result.follows(links, threshold)
+
+  var tagged = positions_by_tag(links)
   tagged.retain((tag, positions) => is_wanted(tag, positions.size))
+  prove every tag, positions in tagged { lists_tagged(positions, links, tag) }
+  prove every tag: Text {
+    count = count_tagged(links, tag)
+    tagged.has(tag) == (count > 0 and is_wanted(tag, count))
+  }
 
   var nodes = Map<Text, Node>()
   for tag, positions in tagged {
-    var shared_counts = Map<Str, Int>()
-    for position in positions {
-      for other in links[position].tags { shared_counts.increment(other) }
+    invariant every other: Text {
+      nodes.has(other) == (tagged.has(other) and not _rest.has(other))
     }
 
-    broader = shared_counts.filter_map((other, shared) => {
-      other_count = (try tagged.get(other)).size
-      if not is_broader(other_count, positions.size, shared, threshold) { return none }
-      (other_count, -shared, other)
-    })
+    invariant every other, node in nodes {
+      node.link_count == count_tagged(links, other)
+        and is_right_parent(node.parent, other, tagged, links, threshold)
+    }
 
-    parent: Text? = broader.min()?.2
+    parent = choose_parent(tag, links, tagged, threshold)
     nodes[tag] = Node { link_count: positions.size, parent }
   }
 
   Hierarchy { nodes }
+}
+
+fn positions_by_tag(links: [Link]) -> Map<Text, List<Size>> {
+  claim every tag: Text { result.has(tag) == (count_tagged(links, tag) > 0) }
+  claim every tag, positions in result { lists_tagged(positions, links, tag) }
+
+  var tagged = Map<Text, List<Size>>()
+  for position, link in links {
+    invariant every tag: Text {
+      tagged.has(tag) == (count_tagged(links[..position], tag) > 0)
+    }
+
+    invariant every tag, positions in tagged { lists_tagged(positions, links[..position], tag) }
+
+    for tag in link.tags {
+      invariant every other: Text {
+        end = if link.tags.has(other) and not _rest.has(other) { position + 1 } else { position }
+        tagged.has(other) == (count_tagged(links[..end], other) > 0)
+          and if tagged.get(other) is some(positions) {
+            lists_tagged(positions, links[..end], other)
+          }
+      }
+
+      tagged.get_or_insert(tag, []).push(position)
+    }
+  }
+
+  tagged
+}
+
+// Whether the links at `positions` are the ones that have `tag`.
+spec fn lists_tagged(positions: [Size], links: [Link], tag: Str) -> Bool {
+  positions.size == count_tagged(links, tag)
+    and (every i in positions { i < links.size })
+    and every other: Text {
+      count_at(positions, links, other) == count_shared(links, tag, other)
+    }
+}
+
+spec fn count_at(positions: [Size], links: [Link], tag: Str) -> Int {
+  positions.count(i => links.get(i) is some(link) and link.tags.has(tag))
+}
+
+// Counts how many of the links at `positions` have each tag.
+fn count_tags(links: [Link], positions: [Size]) -> Map<Str, Int> {
+  claim every tag: Text { (result.get(tag) else 0) == count_at(positions, links, tag) }
+
+  var counts = Map<Str, Int>()
+  for done, position in positions {
+    invariant every tag: Text {
+      (counts.get(tag) else 0) == count_at(positions[..done], links, tag)
+    }
+
+    link = links[position]
+    for tag in link.tags {
+      invariant every other: Text {
+        (counts.get(other) else 0)
+          == count_at(positions[..done], links, other)
+            + Int(link.tags.has(other) and not _rest.has(other))
+      }
+
+      counts.increment(tag)
+    }
+  }
+
+  counts
+}
+
+fn choose_parent(
+  tag: Str,
+  links: [Link],
+  tagged: Map<Text, List<Size>>,
+  threshold: Percent,
+) -> Text? {
+  proved require tagged.has(tag) and count_tagged(links, tag) > 0
+  proved require every other, positions in tagged { lists_tagged(positions, links, other) }
+  claim is_right_parent(result, tag, tagged, links, threshold)
+
+  positions = tagged[tag]
+  broader = count_tags(links, positions).filter_map((other, shared) => {
+    other_count = (try tagged.get(other)).size
+    if not is_broader(other_count, positions.size, shared, threshold) { return none }
+    (other_count, -shared, other)
+  })
+
+  broader.min()?.2
 }
 
 // Whether a tag that's on `outer` links is broader than one that's on `inner`, if `shared` links
