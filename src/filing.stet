@@ -1,4 +1,6 @@
 // Gives each link one home.
+part homes, proofs/filing
+
 import unicode
 import ./hierarchy { Hierarchy, Percent }
 import ./links { Bookmark, Link }
@@ -13,8 +15,14 @@ pub data Rules {
 }
 
 fn Rules.allows_folder(self, tag: Str, link_count: Size) -> Bool {
+  claim result == (link_count >= @min_links and not @ignores(tag))
+
   link_count >= @min_links
     and not @ignored_tags.any(ignored => unicode.name_key(ignored) == unicode.name_key(tag))
+}
+
+spec fn Rules.ignores(self, tag: Str) -> Bool {
+  any ignored in @ignored_tags { unicode.name_key(ignored) == unicode.name_key(tag) }
 }
 
 // The names of a folder and those around it, from the top down. The unsorted folder's is empty.
@@ -37,19 +45,65 @@ pub fn organize(bookmarks: [Bookmark], rules: Rules) -> List<FiledLink> {
 
   claim every filed in result { links.is_faithful(filed.link, bookmarks) }
 
-  claim every filed in result { filed.folder.size <= rules.max_depth }
+  // No folder is too deep or tiny, and no links are kept out of a folder that they could fill.
+  claim is_well_filed(result, rules)
 
-  // No folder is tiny.
-  claim every filed in result {
-    every depth in 1..=filed.folder.size {
-      count_under(result, filed.folder[..depth]) >= rules.min_links
-    }
+  // Links aren't dumped in the unsorted folder: too few of them to fill a folder share a main tag.
+  claim every tag: Text { count_unsorted(result, tag, rules) < rules.min_links }
+
+  file_all(links.merge(bookmarks), rules)
+}
+
+fn file_all(all_links: [Link], rules: Rules) -> List<FiledLink> {
+  claim result.size == all_links.size
+    and every i, filed in result { identical(filed.link, all_links[i]) }
+  claim is_well_filed(result, rules)
+  claim every tag: Text { count_unsorted(result, tag, rules) < rules.min_links }
+
+  tags =
+    hierarchy.infer(all_links, rules.threshold, (tag, count) => rules.allows_folder(tag, count))
+  homes = choose_homes(all_links, tags, rules)
+  collection =
+    List.filled_by(all_links.size, i => FiledLink { link: all_links[i], folder: homes[i] })
+  prove identical(links_of(collection), all_links)
+  prove collection.map(filed => filed.folder) == homes
+  prove every folder: FolderPath {
+    count_under(collection, folder) == homes_under(homes, folder)
   }
 
-  merged = links.merge(bookmarks)
-  tags = hierarchy.infer(merged, rules.threshold, (tag, count) => rules.allows_folder(tag, count))
-  homes = choose_homes(merged, tags, rules)
-  List.filled_by(merged.size, i => FiledLink { link: merged[i], folder: homes[i] })
+  prove has_fair_sizes(collection, rules)
+  prove is_hierarchy_of(tags, all_links, rules)
+  prove every path: FolderPath {
+    count_held_back(collection, path, tags, rules.max_depth) < rules.min_links
+  } by {
+    held_back_by_position(collection, all_links, homes, path, tags, rules.max_depth)
+  }
+
+  prove follows_hierarchy(collection, tags, rules)
+  prove every tag: Text { count_unsorted(collection, tag, rules) < rules.min_links } by {
+    leftovers_under(tags, collection, rules, tag)
+  }
+
+  collection
+}
+
+// Whether the folders keep to the limits, and are the ones that the use of the tags calls for.
+pub spec fn is_well_filed(collection: [FiledLink], rules: Rules) -> Bool {
+  has_fair_sizes(collection, rules) and any tags: Hierarchy {
+    is_hierarchy_of(tags, links_of(collection), rules)
+      and follows_hierarchy(collection, tags, rules)
+  }
+}
+
+spec fn links_of(collection: [FiledLink]) -> [Link] { collection.map(filed => filed.link) }
+
+// No folder is too deep, and none is tiny.
+spec fn has_fair_sizes(collection: [FiledLink], rules: Rules) -> Bool {
+  every filed in collection {
+    filed.folder.size <= rules.max_depth and every depth in 1..=filed.folder.size {
+      count_under(collection, filed.folder[..depth]) >= rules.min_links
+    }
+  }
 }
 
 // How many links are in `folder`, or in the folders inside it.
@@ -57,154 +111,59 @@ pub spec fn count_under(collection: [FiledLink], folder: [Text]) -> Int {
   collection.count(filed => folder.is_prefix_of(filed.folder))
 }
 
-// Returns each link's folder.
-//
-// The folders take turns in order of preference, so each comes before its parent. One that's kept
-// takes all the links that are still waiting for it. A tiny one leaves them to their next choice,
-// which is its parent unless they have a better one.
-fn choose_homes(all_links: [Link], tags: Hierarchy, rules: Rules) -> List<FolderPath> {
-  claim result.size == all_links.size
-  claim every i, home in result { fits(all_links[i], home, rules.max_depth) }
-  claim every home in result {
-    every depth in 1..=home.size { homes_under(result, home[..depth]) >= rules.min_links }
-  }
-
-  candidates = find_candidates(all_links, tags, rules.max_depth)
-  var kept = Set<FolderPath>(), homes = List.filled(all_links.size, FolderPath())
-  for path in candidates.keys().sorted_by(path => preference(path, tags)) {
-    invariant homes.size == all_links.size
-    invariant every i, home in homes { fits(all_links[i], home, rules.max_depth) }
-    invariant every folder in kept { homes_under(homes, folder) >= rules.min_links }
-    invariant every folder in kept { has_lineage(kept, folder) }
-    invariant every home in homes { has_lineage(kept, home) }
-
-    waiting = candidates[path].filter(position => homes[position].is_empty())
-    if waiting.size < rules.min_links and not kept.has(path) { continue }
-    move_in(edit homes, waiting, path)
-    keep(edit kept, path)
-  }
-
-  homes
-}
-
-spec fn fits(link: Link, path: [Text], max_depth: Int) -> Bool {
-  path.size <= max_depth and every name in path { link.tags.has(name) }
-}
-
-spec fn homes_under(homes: [FolderPath], folder: [Text]) -> Int {
-  homes.count(home => folder.is_prefix_of(home))
-}
-
-// Whether `folders` has `path` and all the folders around it.
-spec fn has_lineage(folders: Set<FolderPath>, path: FolderPath) -> Bool {
-  every folder: FolderPath {
-    if folder.size > 0 and folder.is_prefix_of(path) { folders.has(folder) }
+// The hierarchy has each tag that's used enough and isn't ignored, in its right place.
+spec fn is_hierarchy_of(tags: Hierarchy, all_links: [Link], rules: Rules) -> Bool {
+  tags.follows(all_links, rules.threshold) and every tag: Text {
+    tags.has(tag)
+      == (hierarchy.count_tagged(all_links, tag) >= rules.min_links and not rules.ignores(tag))
   }
 }
 
-// Gives `path` to the links at `positions`, which have no home yet.
-fn move_in(edit homes: List<FolderPath>, positions: [Size], path: FolderPath) {
-  proved require positions.all_distinct(position => position)
-  proved require every i in positions { i < homes.size and homes[i].is_empty() }
-  claim homes.size == old homes.size
-  claim every i, home in homes {
-    home == if positions.has(i) { path } else { (old homes)[i] }
-  }
-
-  claim every folder: FolderPath {
-    homes_under(homes, folder)
-      == homes_under(old homes, folder)
-        + if folder.size > 0 and folder.is_prefix_of(path) { positions.size } else { 0 }
-  }
-
-  for done, position in positions {
-    invariant homes.size == old homes.size
-    invariant every i, home in homes {
-      home == if positions[..done].has(i) { path } else { (old homes)[i] }
+// Each link is in a folder that it could go in, or is unsorted. The links that could share a deeper
+// folder than the ones they're in are too few to fill it.
+spec fn follows_hierarchy(collection: [FiledLink], tags: Hierarchy, rules: Rules) -> Bool {
+  (every filed in collection {
+    filed.folder.is_empty() or could_go_in(filed.link, filed.folder, tags, rules.max_depth)
+  })
+    and every path: FolderPath {
+      count_held_back(collection, path, tags, rules.max_depth) < rules.min_links
     }
-
-    invariant every folder: FolderPath {
-      homes_under(homes, folder)
-        == homes_under(old homes, folder)
-          + if folder.size > 0 and folder.is_prefix_of(path) { done } else { 0 }
-    }
-
-    homes[position] = path
-  }
 }
 
-// The folders around a large one are large too.
-fn keep(edit kept: Set<FolderPath>, path: FolderPath) {
-  claim every folder: FolderPath {
-    kept.has(folder) == ((old kept).has(folder) or (folder.size > 0 and folder.is_prefix_of(path)))
+// Whether `path` leads to one of the link's tags, through just those broader tags that it has too.
+spec fn could_go_in(link: Link, path: FolderPath, tags: Hierarchy, max_depth: Int) -> Bool {
+  claim if result {
+    0 < path.size <= max_depth and every name in path { link.tags.has(name) and tags.has(name) }
   }
 
-  for last in 0..path.size {
-    invariant every folder: FolderPath {
-      kept.has(folder)
-        == ((old kept).has(folder) or (0 < folder.size <= last and folder.is_prefix_of(path)))
-    }
-
-    kept.add(path[..last + 1])
-  }
+  tag = path.last() else return false
+  link.tags.has(tag)
+    and tags.has(tag)
+    and path.size <= max_depth
+    and path == tags.ancestors(tag).filter(name => link.tags.has(name)) + [tag]
 }
 
-// Maps each possible folder to the positions of the links that could go in it.
-fn find_candidates(
-  all_links: [Link],
+spec fn count_held_back(
+  collection: [FiledLink],
+  path: FolderPath,
   tags: Hierarchy,
-  max_depth: Positive,
-) -> Map<FolderPath, List<Size>> {
-  claim every path, positions in result {
-    positions.all_distinct(position => position)
-      and every i in positions { i < all_links.size and fits(all_links[i], path, max_depth) }
-  }
-
-  var candidates = Map<FolderPath, List<Size>>()
-  for position, link in all_links {
-    invariant every path, positions in candidates {
-      positions.all_distinct(i => i)
-        and every i in positions { i < position and fits(all_links[i], path, max_depth) }
-    }
-
-    paths = possible_homes(link, tags, max_depth)
-    for done, path in paths {
-      invariant every other, positions in candidates {
-        positions.all_distinct(i => i) and every i in positions {
-          (i < position or (i == position and paths[..done].has(other)))
-            and fits(all_links[i], other, max_depth)
-        }
-      }
-
-      candidates.get_or_insert(path, []).push(position)
-    }
-  }
-
-  candidates
+  max_depth: Int,
+) -> Int {
+  collection.count(
+    filed => could_go_in(filed.link, path, tags, max_depth) and filed.folder.size < path.size
+  )
 }
 
-// Returns a path to each of the link's tags, unless it would be too deep. A path leaves out any
-// broader tag that the link doesn't have. So the parent of each path is in the result as well.
-fn possible_homes(link: Link, tags: Hierarchy, max_depth: Positive) -> List<FolderPath> {
-  claim every path in result { fits(link, path, max_depth) }
-  claim result.all_distinct(path => path)
-
-  var paths = List<FolderPath>()
-  for tag in link.tags {
-    invariant every path in paths { path.last() is some(name) and not _rest.has(name) }
-    invariant paths.all_distinct(path => path)
-
-    if not tags.has(tag) { continue }
-    path = tags.lineage(tag).filter(name => link.tags.has(name))
-    if path.size <= max_depth { paths.push(path) }
-  }
-
-  paths
+// How many unsorted links have `tag` as their most used tag, leaving ignored tags aside.
+spec fn count_unsorted(collection: [FiledLink], tag: Text, rules: Rules) -> Int {
+  collection.count(
+    filed => filed.folder.is_empty() and is_most_used(tag, filed.link, links_of(collection), rules)
+  )
 }
 
-// A key that sorts the best home first. The deepest keeps the most tags, and among those, the
-// rarest tag says the most about a link.
-fn preference(path: FolderPath, tags: Hierarchy) -> (Int, Size, FolderPath) {
-  name = path.last() else panic("a possible home is named for a tag")
-  (-path.size, tags.link_count(name), path)
+spec fn is_most_used(tag: Text, link: Link, all_links: [Link], rules: Rules) -> Bool {
+  link.tags.has(tag) and not rules.ignores(tag) and every other in link.tags {
+    rules.ignores(other)
+      or hierarchy.count_tagged(all_links, other) <= hierarchy.count_tagged(all_links, tag)
+  }
 }

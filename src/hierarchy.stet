@@ -190,13 +190,28 @@ pub fn Hierarchy.link_count(self, tag: Str) -> Size {
   @nodes[tag].link_count
 }
 
+// The tags that `tag` is inside, from the broadest down.
+pub spec fn Hierarchy.ancestors(self, tag: Text) -> [Text] {
+  decreases (1 << 56) - (@nodes.get(tag)?.link_count else 0)
+  claim every outer in result {
+    @has(outer) and @has(tag) and @nodes[outer].link_count > @nodes[tag].link_count
+  }
+
+  parent = @nodes.get(tag)?.parent else return []
+  @ancestors(parent) + [parent]
+}
+
 // Returns `tag` and all the tags that it's inside, from the broadest down.
 pub fn Hierarchy.lineage(self, tag: Str) -> List<Text> {
   require @has(tag)
-  claim result.size > 0 and result[result.size - 1] == tag
+  claim result == @ancestors(tag) + [tag]
 
   var lineage: List<Text> = [tag], current = tag
   while @nodes[current].parent is some(parent) {
+    invariant @has(current)
+    invariant @ancestors(current) + lineage.reversed() == @ancestors(tag) + [tag]
+    invariant lineage.last() == current
+
     lineage.push(parent)
     current = parent
   }
