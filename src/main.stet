@@ -58,12 +58,36 @@ fn main() -> u8 {
 fn run(options: Options) {
   // Nothing is saved until the outputs are known to be safe to replace.
   claim before save(_, _) { check_outputs returned _ }
+  claim before save(file, _) {
+    every export in options.exports { refuse_overlap(file, export) returned _ }
+  }
+
   claim never uses files except [files.read, save]
 
-  check_outputs(options)
-  var bookmarks = List<Bookmark>()
-  for file in options.exports { bookmarks.append(read_export(file)) }
+  // What's filed is all that was read, by the rules that the user asked for.
+  claim filing.organize.calls.size <= 1
+  claim before filing.organize(unified, rules) {
+    is_asked_for(rules, options) and any read_exports(files) returned read {
+      identical(files, options.exports) and identical(unified, spelling.unify(read))
+    }
+  }
 
+  // Both files are saved, and they're made from the same filed links.
+  claim before save(file, text) {
+    any filing.organize(_, _) returned collection {
+      if save.calls.size == 0 {
+        identical(file, options.report)
+          and text == report.write(collection, folders.unsorted_name(collection))
+      } else {
+        identical(file, options.out) and text == html_writer.write(folders.build(collection))
+      }
+    }
+  }
+
+  claim if succeeds { save.calls.size == 2 and save never failed }
+
+  check_outputs(options)
+  bookmarks = read_exports(options.exports)
   rules = filing.Rules {
     max_depth: options.depth,
     min_links: options.min_links,
@@ -87,6 +111,13 @@ fn run(options: Options) {
   io.print_error(totals)
 }
 
+spec fn is_asked_for(rules: filing.Rules, options: Options) -> Bool {
+  rules.max_depth == options.depth
+    and rules.min_links == options.min_links
+    and rules.threshold == options.threshold
+    and rules.ignored_tags == options.ignore
+}
+
 fn check_outputs(options: Options) {
   refuse_overlap(options.out, options.report, "--out and --report name the same file")
   for file in options.exports {
@@ -104,6 +135,23 @@ fn refuse_overlap(output: cli.File, other: cli.File, message: Str) {
   }
 
   if is_same { fail Failure { kind: :bad_argument, message } }
+}
+
+fn read_exports(files: [cli.File]) -> List<Bookmark> {
+  // Each export is read in turn, and none of its bookmarks is left out.
+  claim before read_export(file) {
+    files.get(read_export.calls.size) is some(next) and identical(file, next)
+  }
+
+  claim if succeeds {
+    read_export.calls.size == files.size
+      and read_export never failed
+      and identical(result, read_export.calls.flat_map(call => call.result else []))
+  }
+
+  var bookmarks = List<Bookmark>()
+  for file in files { bookmarks.append(read_export(file)) }
+  bookmarks
 }
 
 fn read_export(file: cli.File) -> List<Bookmark> {
