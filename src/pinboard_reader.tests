@@ -31,3 +31,25 @@ test "a post with no usable address, date or tags is refused, and so is other JS
   )
   expect read(source) fails BadExport { .. }
 }
+
+data Post { description: Text, extended: Text, day: u16, tag_count: u8 }
+
+test "each post becomes one bookmark, whatever its title and note hold" (posts: List<Post>) {
+  var objects = List<Text>(), expected = List<(Text, Moment?, List<Text>)>()
+  for number, each_post in posts {
+    saved = Moment.from_seconds(86_400 * (Int(each_post.day) + 1))
+    tags = List.filled_by(each_post.tag_count % 4, i => "<tag{i}>")
+    fields: List<(Text, Text)> = [
+      ("href", "a:{number}"),
+      ("description", each_post.description),
+      ("extended", "<A HREF=b:>{each_post.extended}"),
+      ("time", time.format(saved)),
+      ("tags", tags.join(" ")),
+    ]
+    objects.push(json.encode(Map.of_pairs(fields)))
+    expected.push(("a:{number}", saved, tags))
+  }
+
+  expect read("[{objects.join(",")}]").map(link => (link.address, link.saved, link.tags))
+    == expected
+}

@@ -1,3 +1,4 @@
+import ./entries { Entry }
 import ./links { Bookmark }
 import ./samples { bookmarks_tagged }
 
@@ -30,4 +31,14 @@ test "a tag is reported whether it was too deep, too rare or second best" {
 test "a title can't break its row or run as a formula" {
   bookmark = Bookmark { key: "a:", address: "a:", title: "=SUM(\"1\",2)", tags: ["x"] }
   expect report_on([bookmark]).lines()[1] == `x,Unsorted,a:,"'=SUM(""1"",2)"`
+}
+
+test "any tag, address and title read back from their row" (tag: Text, address: Text, title: Text) {
+  bookmark = Entry { address, title, note: "", saved: none, tags: [tag] }.bookmark() else return
+  rows = csv.rows(report_on([bookmark]), ',')
+  expect rows.size == 1 + bookmark.tags.size
+  for i, lost in bookmark.tags {
+    expect rows[i + 1].map(cell => "{csv.unescape_formula(cell)}")
+      == [lost, "Unsorted", bookmark.address, bookmark.title]
+  }
 }

@@ -18,6 +18,10 @@ Filed = collections.namedtuple("Filed", "address date path")
 
 TOPICS = ["code", "food", "R&D", "<art>", "voyagé", 'say"so"', "a/b"]
 
+# Some exporters write titles and notes without escaping them.
+MARKUP = ["&lt;/DL&gt;", "<!--", "-->", "<title>", '<a href="https://other.example/">a link</a>',
+          '<a href="', "</a>", "<dl>", "</dl>", "<script>"]
+
 
 def make_tags(rng):
     """Follows a hidden tree of topics, with the gaps and stray tags of a real collection."""
@@ -44,10 +48,12 @@ def make_collection(count):
 def write_html(name, bookmarks):
     with open(name, "w", encoding="utf-8") as file:
         file.write("<DL><p>\n")
-        for saved in bookmarks:
+        for number, saved in enumerate(bookmarks):
             address, tags = html.escape(saved.address), html.escape(",".join(saved.tags))
             file.write(f'<DT><A HREF="{address}" ADD_DATE="{saved.date}" TAGS="{tags}">')
-            file.write("A title with &lt;/DL&gt; in it</A>\n")
+            file.write(f"A title with {MARKUP[number % len(MARKUP)]} in it</A>\n")
+            if number % 3 == 0:
+                file.write(f"<DD>A note with {MARKUP[number // 10 % len(MARKUP)]} in it\n")
         file.write("</DL><p>\n")
 
 
