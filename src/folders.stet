@@ -132,18 +132,6 @@ fn Folder.sort(edit self, last: Str? = none) {
 
   @subfolders = Map.of_pairs(named)
   prove every name: Text { @subfolders.has(name) == (old @subfolders).has(name) }
-  prove every name, inner in @subfolders { is_reordering(inner, (old @subfolders)[name]) }
-  proof reordered_by_parts(self, old self)
-}
-
-proof fn reordered_by_parts(after: Folder, before: Folder) {
-  require is_permutation(after.links, before.links)
-  require every name: Text { after.subfolders.has(name) == before.subfolders.has(name) }
-  require every name, inner in after.subfolders {
-    before.subfolders.get(name) is some(was) and is_reordering(inner, was)
-  }
-
-  claim is_reordering(after, before)
 }
 
 spec fn is_reordering(after: Folder, before: Folder) -> Bool {

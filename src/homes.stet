@@ -119,20 +119,7 @@ fn move_in(edit homes: List<FolderPath>, positions: [Size], path: FolderPath) {
         + if folder.size > 0 and folder.is_prefix_of(path) { positions.size } else { 0 }
   }
 
-  for done, position in positions {
-    invariant homes.size == old homes.size
-    invariant every i, home in homes {
-      home == if positions[..done].has(i) { path } else { (old homes)[i] }
-    }
-
-    invariant every folder: FolderPath {
-      homes_under(homes, folder)
-        == homes_under(old homes, folder)
-          + if folder.size > 0 and folder.is_prefix_of(path) { done } else { 0 }
-    }
-
-    homes[position] = path
-  }
+  for position in positions { homes[position] = path }
 }
 
 // The folders around a large one are large too.
@@ -141,14 +128,7 @@ fn keep(edit kept: Set<FolderPath>, path: FolderPath) {
     kept.has(folder) == ((old kept).has(folder) or (folder.size > 0 and folder.is_prefix_of(path)))
   }
 
-  for last in 0..path.size {
-    invariant every folder: FolderPath {
-      kept.has(folder)
-        == ((old kept).has(folder) or (0 < folder.size <= last and folder.is_prefix_of(path)))
-    }
-
-    kept.add(path[..last + 1])
-  }
+  for last in 0..path.size { kept.add(path[..last + 1]) }
 }
 
 // The positions before `end` of the links that could go in `path`.

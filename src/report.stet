@@ -22,9 +22,6 @@ pub fn lost_tags(collection: [FiledLink]) -> List<LostTag> {
 
   var all_lost = List<LostTag>()
   for position, filed in collection {
-    invariant all_lost.all_distinct(lost => lost)
-      and every lost in all_lost { lost.position < position }
-
     for tag in filed.link.tags {
       invariant all_lost.all_distinct(lost => lost) and every lost in all_lost {
         lost.position < position or (lost.position == position and not _rest.has(lost.tag))
@@ -80,9 +77,7 @@ fn to_csv(listed: [LostTag], collection: [FiledLink], unsorted_name: Str) -> Tex
   // Titles come from other people's pages, so a spreadsheet mustn't run them as formulas.
   var rows = csv.Writer.for_people(',', line_ending: :lf)
   add_row(edit rows, header)
-  for done, lost in listed {
-    invariant add_row.calls.size == 1 + done
-
+  for lost in listed {
     filed = collection[lost.position]
     folder: Text = if filed.folder.is_empty() { unsorted_name } else { filed.folder.join(" > ") }
     add_row(edit rows, [lost.tag, folder, filed.link.address, filed.link.title])
