@@ -5,6 +5,7 @@ test "spellings that a browser doesn't tell apart have one key" {
     ("https://a.example/", "HTTPS://A.Example"),
     ("https://a.example/?q", "https://a.example:443?q"),
     ("http://[::1]/", "http://[::1]:80"),
+    ("ftp://a.example/", "FTP://a.example:21"),
     ("https://a.example/K%C3%B6ln%20Dom", "https://a.example/Köln Dom"),
     ("https://a.example/?q=%22%3Cb%3E%22", `https://A.example?q="<b>"`),
     ("https://a.example/100%#a#b", "https://A.example:443/100%#a#b"),

@@ -127,3 +127,8 @@ test "Pocket's export is refused too if it's cut short" {
   expect read(export).size == 2
   for size in 0..export.size { expect read(export[..size]) fails BadExport { .. } }
 }
+
+test "a comment between entries doesn't hide the end of a folder from the note before it" {
+  folder = "<DT><H3>F</H3>\n<DL><p>\n<DT><A HREF=a>A</A>\n<DD>Note\n</DL><p>\n<!-- F ends -->"
+  expect read("<DL>\n{folder}\n<DT><A HREF=b>B</A>\n</DL>").map(link => link.note) == ["Note", ""]
+}

@@ -58,7 +58,7 @@ pub fn write(collection: [FiledLink], unsorted_name: Str) -> Text {
 }
 
 fn to_csv(listed: [LostTag], collection: [FiledLink], unsorted_name: Str) -> Text {
-  // After the header, the CSV writer is given each row in turn, and nothing else.
+  // After the header, the CSV writer is given each row in turn, and no other row.
   claim add_row.calls.size == 1 + listed.size
   claim before add_row(_, cells) {
     written = add_row.calls.size
