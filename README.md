@@ -33,8 +33,8 @@ bookmarking services write, or Pinboard's JSON.
 | `--ignore TAG` | | Make no folder for this tag, such as `toread`. It's still reported. Can be repeated |
 
 It exits with 1 if an export is damaged, 2 for a wrong option or a file that can't be read, and 3 if
-an output can't be saved. 100,000 bookmarks take a second or two, and a million take about 15 seconds
-and 1.7 GB.
+an output can't be saved. 100,000 bookmarks take a second or two, and a million take 10 to 15 seconds
+and nearly 2 GB.
 
 ## How it chooses
 
@@ -48,18 +48,47 @@ and 1.7 GB.
 
 ## What's proved, and what's tested
 
-These are proved for any bookmarks that have been read, and any options:
+The proofs start at the bookmarks that the readers return, and hold for any of those and any options.
+They're about runs that finish, so they don't rule out a crash or running out of memory.
 
+**Merging**
 - Each distinct address is filed exactly once, and none is made up.
 - A link has the earliest date of its bookmarks, all of their tags, and no others. Giving a tag one
   spelling doesn't turn it into another tag.
-- A link's folders are all named for its own tags, and are no deeper than the limit.
-- The list of lost tags has every tag that's missing from a link's path, and no others.
 
-It's also proved that nothing is saved until the check that the outputs aren't exports has passed.
+**Filing**
+- Any tag that's on at least `--min-links` links and isn't ignored can have a folder, and no other
+  can. Each goes inside the narrowest of those that's broader than it, or at the top if none is.
+- A link's folders are all named for its own tags, follow that nesting, and are no deeper than the
+  limit.
+- No folder but the unsorted one is tiny, counting its subfolders.
+- Links aren't held back. Those that could go in a folder, but sit higher up or are unsorted, are too
+  few to fill it. So fewer than `--min-links` unsorted links have the same most used tag, leaving
+  ignored tags aside.
 
-The rest is only tested: reading the exports, deciding which addresses are the same, that check
-itself, passing each step's result to the next, and turning the filed links and lost tags into the
-two files. So are the choice of folders and the folding of tiny ones, which are compared with a slow
-model. test/rules.py, which needs Python 3, checks the rules again on the files that the built
-program saves for 100,000 bookmarks. The output hasn't been tried in a real browser.
+**The two files**
+- The tree holds each link once, in the folder that it was given, and has no empty folder. The
+  unsorted folder never has the name of a tag's folder beside it.
+- The bookmark file is that tree in the import format, with one entry for each link, which has its
+  address, date and tags. No text in it has an unescaped `<`, `>` or `"`.
+- The report is given one row for each tag that's missing from a link's path, with that link's folder,
+  address and title, and no other rows but the header.
+- A run that succeeds has saved both files, and made them from the bookmarks of all the exports, by
+  the options that it was given.
+- Nothing is saved to a file until it has passed a comparison with every export.
+
+**Only tested**
+- Reading the exports. Generated exports in several layouts, with unescaped markup in their titles,
+  notes and folder names, have to give exactly their own links. They were written from knowledge of
+  the formats, and no real export has been tried.
+- Deciding which addresses are the same, and which title, notes and spellings a merged link keeps.
+- Ties between parents, and the choice between equally deep folders. The whole filing is compared
+  with a slow model.
+- The order of folders, links and rows, and the outline and totals that are printed.
+- Turning a row into CSV, and that an importer understands the format. Both files are read back on
+  generated input, but the bookmark file hasn't been tried in a real browser.
+- Reading the command line, the comparison that tells whether two names are one file, and writing
+  each file to the disk, whole or not at all.
+
+test/rules.py, which needs Python 3, checks the rules again with Python's own readers, on the files
+that the built program saves for 100,000 bookmarks.
