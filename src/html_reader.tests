@@ -132,3 +132,9 @@ test "a comment between entries doesn't hide the end of a folder from the note b
   folder = "<DT><H3>F</H3>\n<DL><p>\n<DT><A HREF=a>A</A>\n<DD>Note\n</DL><p>\n<!-- F ends -->"
   expect read("<DL>\n{folder}\n<DT><A HREF=b>B</A>\n</DL>").map(link => link.note) == ["Note", ""]
 }
+
+test "an & that the exporter didn't escape stays as it's written" {
+  link = read(`<DL><DT><A HREF="a:?x&reg_id=5" TAGS="cut&copy">Q&notes</A></DL>`)[0]
+  expect link.address == "a:?x&reg_id=5"
+  expect link.tags == ["cut&copy"] and link.title == "Q&notes"
+}
