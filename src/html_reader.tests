@@ -138,3 +138,17 @@ test "an & that the exporter didn't escape stays as it's written" {
   expect link.address == "a:?x&reg_id=5"
   expect link.tags == ["cut&copy"] and link.title == "Q&notes"
 }
+
+test "any printable text after an & is read as it was saved, whether or not the & was escaped" {
+  for name in ["amp", "copy", "lt", "not", "notes", "REG", "eacute", "#38", "#x26", "x", ""] {
+    for next in u8('!')..=u8('~') {
+      if next is ';' | ',' | '"' | '<' { continue }  // These end a reference, a tag or the text.
+      saved = "a:&{name}{Char(next)}&{name}"
+      for text in [saved, saved.replace("&", "&amp;"), saved.replace("&", "&#38;")] {
+        link = read("<DL><DT><A HREF=\"{text}\" TAGS=\"{text}\">{text}</A><DD>{text}</DL>")[0]
+        expect (link.address, link.title, link.note) == (saved, saved, saved)
+        expect link.tags == [saved]
+      }
+    }
+  }
+}
