@@ -34,6 +34,7 @@
 - In an HTML export, markup in a title or a note is kept as text, except for `b`, `strong`, `i`, `em`,
   `p` and `br` tags, and any of the format's own tags or comments at the very end of a note. A title
   runs to the last `</A>` on its line.
+- In an HTML export, only a reference with its semicolon is decoded, so `?a&reg_id=5` stays as it is.
 - Icons, keywords, and flags such as private and unread aren't kept. Tags stay in the `TAGS`
   attribute, so the output can be converted again.
 - A date that's missing, zero or negative is unknown, and never counts as the earliest. A link with

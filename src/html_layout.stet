@@ -153,12 +153,28 @@ pub fn plain_text(written: Str) -> Text {
     at = start + 1
     end = start + 1 + (written[start..].first_bytes(longest_formatting).find('>') else continue)
     replacement = formatting(written[start..end].lower_ascii()) else continue
-    plain.add(html.unescape(written[from..start]))
+    plain.add(unescape(written[from..start]))
     plain.add(replacement)
     from = end
   }
 
-  plain + html.unescape(written[from..])
+  plain + unescape(written[from..])
+}
+
+fn unescape(written: Str) -> Text { html.unescape(escape_bare_ampersands(written)) }
+
+// Escapes each & that doesn't begin a whole reference, with its semicolon. Even browsers export
+// addresses with a bare &, and by HTML's rules `?a&reg_id=5` would be read as `?a®_id=5`.
+pub fn escape_bare_ampersands(written: Str) -> Text {
+  var escaped = "", rest = written
+  while rest.cut('&') is (before, some(after)) {
+    is_reference = html.parse_reference(after, false) is some((_, size)) and after[size - 1] == ';'
+    escaped.add(before)
+    escaped.add(if is_reference { "&" } else { "&amp;" })
+    rest = after
+  }
+
+  escaped + rest
 }
 
 const longest_formatting = "</strong>".size

@@ -61,12 +61,18 @@ fn ends_link(mark: Mark) -> Bool { mark is :link | :term | :heading | :list | :l
 
 // Reads the tag at `offset` and the title after it, and moves `at` past them.
 fn read_link(source: Str, offset: Size, edit at: Size) -> OpenLink {
-  var tokens = html.tokenizer(source[offset..])
-  some(:start(tag)) = tokens.next() else fail cut_short("an <A> tag")
+  from = offset + read_tag(source[offset..]).1
+  (tag, _) = read_tag(html_layout.escape_bare_ampersands(source[offset..from]))
   lead = html_layout.lead_of(source, offset)
-  from = offset + tokens.position
   at = html_layout.title_end(source, from, lead)
   OpenLink { tag, offset, lead, title: html_layout.plain_text(source[from..at]) }
+}
+
+// Returns the tag that `text` starts with, and its size.
+fn read_tag(text: Str) -> (html.Tag, Size) {
+  var tokens = html.tokenizer(text)
+  some(:start(tag)) = tokens.next() else fail cut_short("an <A> tag")
+  (tag, tokens.position)
 }
 
 // Reads the note whose <DD> has begun before `at`, and moves `at` past it.
