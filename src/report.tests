@@ -42,3 +42,9 @@ test "any tag, address and title read back from their row" (tag: Text, address: 
       == [lost, "Unsorted", bookmark.address, bookmark.title]
   }
 }
+
+test "an address with a sign after a comma is reported as it is" {
+  address = "https://maps.example/place/Paris,+France/@40.7,-74.0,15z"
+  bookmark = Bookmark { key: address, address, tags: ["x"] }
+  expect csv.rows(report_on([bookmark]), ',')[1][2] == address
+}
