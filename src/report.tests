@@ -48,3 +48,34 @@ test "an address with a sign after a comma is reported as it is" {
   bookmark = Bookmark { key: address, address, tags: ["x"] }
   expect csv.rows(report_on([bookmark]), ',')[1][2] == address
 }
+
+const awkward_pieces: List<Text> = ["", "x", ",", ";", "=", "+", "-", "@", "＝", "'", "\""]
+
+// Returns each text that three awkward pieces make.
+fn awkward_texts() -> List<Text> {
+  var texts: List<Text> = [""]
+  for _ in 0..3 {
+    texts = texts.flat_map(start => awkward_pieces.map(piece => start + piece))
+  }
+
+  texts
+}
+
+test "an ordinary CSV reader finds a web address unchanged, whatever else is in its row" {
+  for text in awkward_texts() {
+    address = "https://a.example/{text.replace(";", ";id")}x"
+    bookmark = Bookmark { key: address, address, title: text, tags: [text] }
+    expect csv.rows(report_on([bookmark]), ',')[1][2] == address
+  }
+}
+
+test "no cell is a formula, whether a spreadsheet splits the rows at commas or at semicolons" {
+  for start in awkward_texts() {
+    text = "{start}RUN()"
+    bookmark = Bookmark { key: text, address: text, title: text, tags: [text] }
+    row = report_on([bookmark]).lines()[1]
+    for cell in csv.rows(row, ',')[0] + row.split(';').map(part => "{part.trim_chars("\"")}") {
+      expect not ["=", "+", "-", "@", "＝"].any(sign => cell.starts_with(sign))
+    }
+  }
+}
