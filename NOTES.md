@@ -47,7 +47,9 @@
   first, with the undated ones last.
 - The unsorted folder is left out if it's empty, and is called `Unsorted 2` if a tag's folder at the
   top has its name.
-- In the report, a cell that a spreadsheet would run as a formula gets a `'` in front.
+- In the report, a `'` goes before what a spreadsheet could run as a formula, at the start of a cell
+  or after a comma or semicolon in it. An address is always exact if it has an ASCII letter or digit
+  at its start and after each semicolon.
 - Each output is replaced whole or not at all, the report first. If the second save fails, the new
   report is left beside the old bookmark file.
 - The outline and the totals go to standard error.

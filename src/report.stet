@@ -58,50 +58,52 @@ pub fn write(collection: [FiledLink], unsorted_name: Str) -> Text {
 }
 
 fn to_csv(listed: [LostTag], collection: [FiledLink], unsorted_name: Str) -> Text {
-  // After the header, the CSV writer is given each row in turn, and no other row.
-  claim add_row.calls.size == 1 + listed.size
-  claim before add_row(_, cells) {
-    written = add_row.calls.size
-    if written == 0 {
-      cells == header
-    } else {
-      listed.get(written - 1) is some(lost)
-        and collection.get(lost.position) is some(filed)
-        and describes(cells, lost.tag, filed, unsorted_name)
-    }
-  }
+  // After the header, the file has each row in turn, and no other row.
+  claim result == header + listed.flat_map(lost => row_for(lost, collection, unsorted_name))
 
-  claim csv.Writer.take_text.calls.size == 1 and csv.Writer.take_text returned result
-  claim before csv.Writer.take_text(_) { add_row.calls.size == 1 + listed.size }
+  var rows: Text = header
+  for done, lost in listed {
+    invariant rows
+      == header + listed[..done].flat_map(each => row_for(each, collection, unsorted_name))
 
-  // Titles come from other people's pages, so a spreadsheet mustn't run them as formulas.
-  var rows = csv.Writer.for_people(',', line_ending: :lf)
-  add_row(edit rows, header)
-  for lost in listed {
     filed = collection[lost.position]
     folder: Text = if filed.folder.is_empty() { unsorted_name } else { filed.folder.join(" > ") }
-    add_row(edit rows, [lost.tag, folder, filed.link.address, filed.link.title])
+    rows.add(csv_row(lost.tag, folder, filed.link.address, filed.link.title))
   }
 
-  rows.take_text()
+  rows
+}
+
+const header = "tag,folder,address,title\n"
+
+spec fn row_for(lost: LostTag, collection: [FiledLink], unsorted_name: Str) -> [u8] {
+  filed = collection.get(lost.position) else return []
+  folder: Text = if filed.folder.is_empty() { unsorted_name } else { filed.folder.join(" > ") }
+  csv_row(lost.tag, folder, filed.link.address, filed.link.title)
+}
+
+// Titles and addresses come from other people's pages, so a spreadsheet mustn't run them as
+// formulas. But the marks that prevent that would break an address such as /@40.7,-74.0,15z, so it
+// only gets them if it may need them.
+fn csv_row(tag: Str, folder: Str, address: Str, title: Str) -> Text {
+  names = csv_cells(csv.Writer.for_people(','), [tag, folder])
+  address_writer = if is_inert(address) {
+    csv.Writer.for_programs(',')
+  } else {
+    csv.Writer.for_people(',')
+  }
+
+  title_cell = if title == "" { "" } else { csv_cells(csv.Writer.for_people(','), [title]) }
+  "{names},{csv_cells(address_writer, [address])},{title_cell}\n"
+}
+
+// Whether no formula can start in `address`, even in a spreadsheet that splits rows at semicolons.
+fn is_inert(address: Str) -> Bool {
+  address.split(';').all(part => part.is_empty() or part[0].is_letter() or part[0].is_digit())
 }
 
 // Writer.write_row would put quotes around every cell of a row that has a formula.
-fn add_row(edit rows: csv.Writer, cells: [Text]) {
-  for cell in cells { rows.write_cell(cell) }
-  rows.end_row()
-}
-
-const header: List<Text> = ["tag", "folder", "address", "title"]
-
-spec fn describes(cells: [Text], tag: Str, filed: FiledLink, unsorted_name: Str) -> Bool {
-  cells is [shown_tag, folder, address, title]
-    and shown_tag == tag
-    and address == filed.link.address
-    and title == filed.link.title
-    and if filed.folder.is_empty() {
-      folder == unsorted_name
-    } else {
-      folder == filed.folder.join(" > ")
-    }
+fn csv_cells(take writer: csv.Writer, cells: [Text]) -> Text {
+  for cell in cells { writer.write_cell(cell) }
+  writer.take_text().trim_suffix("\r\n")
 }
