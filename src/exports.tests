@@ -10,3 +10,8 @@ test "the format is told from the contents" {
   export = each(`[{"href":"a:","time":"2020-01-01T00:00:00Z","tags":"x"}]`, "<A HREF=a: TAGS=x>")
   expect read(start + export)[0].tags == ["x"]
 }
+
+test "a CSV export isn't taken for HTML because a note has a link" {
+  export = "url,note\nhttps://a.example,See <a href=https://z.example>z</a>\nhttps://b.example,\n"
+  expect read(export) fails BadExport { message: "it isn't a bookmark export" }
+}
