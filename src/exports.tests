@@ -15,3 +15,26 @@ test "a CSV export isn't taken for HTML because a note has a link" {
   export = "url,note\nhttps://a.example,See <a href=https://z.example>z</a>\nhttps://b.example,\n"
   expect read(export) fails BadExport { message: "it isn't a bookmark export" }
 }
+
+test "another format is refused, whatever HTML its notes hold" {
+  start = each("", "\u{feff}", "\n")
+  note = each("<a href=z:>z</a>", "<dl></dl>", "<html><DL><DT><A HREF=z: TAGS=x>z</A></DL></html>")
+  for export in [
+    "url,note\na:,{note}\n",
+    "# Links\n- a: {note}\n",
+    "<?xml version='1.0'?><rss><item><link>a:</link><![CDATA[{note}]]></item></rss>",
+    "<!-- Atom --><feed><entry><link href='a:'/><content>{note}</content></entry></feed>",
+    "<!DOCTYPE xbel><xbel><bookmark href='a:'><desc>{note}</desc></bookmark></xbel>",
+  ] {
+    expect read(start + export) fails BadExport { message: "it isn't a bookmark export" }
+  }
+}
+
+test "a bookmark file is read however it begins" {
+  start = each(
+    "<!-- Exported today -->\n<H1>Bookmarks</H1>",
+    "<?xml version='1.0'?><!DOCTYPE html><html>",
+    "Warning: the exporter is old\n<!DOCTYPE NETSCAPE-Bookmark-file-1>",
+  )
+  expect read("{start}\n<DL><DT><A HREF=a:>A</A></DL>").size == 1
+}
