@@ -40,6 +40,8 @@
 - A date that's missing, zero or negative is unknown, and never counts as the earliest. A link with
   no known date is written without one. One that's too large to be in seconds is read as
   milliseconds or microseconds.
+- A file is only read as HTML if it has the bookmark format's doctype, or begins as a page, a list or
+  a link does.
 - An export is refused whole, and nothing is saved, if it's cut short, isn't in UTF-8 or a character
   set that it names, or has a link with no address, an unreadable date, or a stray quote in its
   address or tags.

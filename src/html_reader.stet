@@ -9,6 +9,8 @@ import ./links { Bookmark }
 type OpenLink { tag: html.Tag, offset: Size, lead: Mark?, title: Text, note: Text = "" }
 
 pub fn read(source: Str) -> List<Bookmark> {
+  if not is_html(source) { fail not_an_export() }
+
   var bookmarks = List<Bookmark>(), open: OpenLink? = none
   var at: Size = 0, open_lists = 0, open_item_lists = 0, has_list = false
   while html_layout.next_tag(source, at) is some(start) {
@@ -46,12 +48,32 @@ pub fn read(source: Str) -> List<Bookmark> {
   if open_lists > 0 { fail cut_short("a <DL> list") }
   if open_item_lists > 0 and not has_list { fail cut_short("a <ul> list") }
 
-  if not has_list and bookmarks.is_empty() {
-    fail BadExport { message: "it isn't a bookmark export" }
-  }
+  if not has_list and bookmarks.is_empty() { fail not_an_export() }
 
   bookmarks
 }
+
+// This goes by how the file begins, since the notes in a CSV or RSS export can hold HTML too.
+fn is_html(source: Str) -> Bool {
+  (first_tag(source) else "") is "html" | "head" | "meta" | "title" | "body" | "h1" | "dl" | "dt"
+      | "ul" | "ol" | "li" | "a"
+    or source.contains("<!DOCTYPE NETSCAPE-Bookmark-file-1>")
+}
+
+// Returns the name of the first tag, or none if there's text before it.
+fn first_tag(source: Str) -> Text? {
+  for token in html.tokenizer(source) {
+    match token {
+      :start(tag) => return tag.name
+      :text(text) if not text.is_blank() => return none
+      else => {}
+    }
+  }
+
+  none
+}
+
+fn not_an_export() -> BadExport { BadExport { message: "it isn't a bookmark export" } }
 
 fn cut_short(part: Str) -> BadExport {
   BadExport { message: "it's cut short: {part} is never closed" }
