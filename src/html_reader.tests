@@ -152,3 +152,8 @@ test "any printable text after an & is read as it was saved, whether or not the 
     }
   }
 }
+
+test "Pocket's export is refused if it's cut between its two lists" {
+  unread = "<html><body><h1>Unread</h1>\n<ul>\n<li><a href=a: tags=x>A</a></li>\n</ul>\n"
+  expect read(unread + "<h1>Read Arch") fails BadExport { .. }
+}
