@@ -134,3 +134,30 @@ test "Pocket's export, which has no <DT>, is read as just its own links" (titles
 
   expect summaries(export + "</ul>\n") == links
 }
+
+// Exports that are a page of several lists, with no list around them all.
+table Page   | list_start: Str         | lead: Str | list_end: Str {
+  pocket     | "<h1>Unread</h1>\n<ul>" | "<li>"    | "</ul>"
+  instapaper | "<h1>Unread</h1>\n<ol>" | "<li>"    | "</ol>"
+}
+
+// The links have the addresses a:0, a:1 and so on.
+fn Page.export(self, list_sizes: [Int]) -> Text {
+  var text = "<!DOCTYPE html>\n<HTML>\n<Title>Bookmarks</Title>\n", count = 0
+  for size in list_sizes {
+    text.add("{@list_start}\n")
+    for number in count..count + size {
+      text.add("{@lead}<a href=\"a:{number}\">About </html></a>\n")
+    }
+
+    text.add("{@list_end}\n")
+    count += size
+  }
+
+  text + "</HTML>"
+}
+
+test "a page of lists is refused wherever it's cut" {
+  whole = each(Page.all).export([2, 0, 1])
+  for size in 0..whole.size { expect summaries(whole[..size]) fails BadExport { .. } }
+}
