@@ -17,19 +17,21 @@ pub type Mark =
   | list_end
   | item_list
   | item_list_end
+  | page_end
 
 table mark_named(name: Str) -> Mark? {
-  "a"   => :link
-  "/a"  => :link_end
-  "dt"  => :term
-  "li"  => :item
-  "dd"  => :note
-  "h3"  => :heading
-  "dl"  => :list
-  "/dl" => :list_end
-  "ul"  => :item_list
-  "/ul" => :item_list_end
-  else  => none
+  "a"            => :link
+  "/a"           => :link_end
+  "dt"           => :term
+  "li"           => :item
+  "dd"           => :note
+  "h3"           => :heading
+  "dl"           => :list
+  "/dl"          => :list_end
+  "ul" or "ol"   => :item_list
+  "/ul" or "/ol" => :item_list_end
+  "/html"        => :page_end
+  else           => none
 }
 
 // Returns the name of the tag that `text` starts with, in lowercase. An end tag's has its slash.
@@ -108,11 +110,12 @@ pub fn title_end(source: Str, from: Size, lead: Mark?) -> Size {
 }
 
 // Returns where the note that begins at `from` ends. Nothing marks that, so it runs up to the tags
-// that come before the next entry. The last note ends with the last list.
+// that come before the next entry. The last note ends with the last list, or else with the page.
 pub fn note_end(source: Str, from: Size, lead: Mark?) -> Size {
   var text = source[from..next_entry(source, from, lead)]
   if from + text.size == source.size {
-    text = text[..find_last_mark(text, :list_end) else text.size]
+    text =
+      text[..find_last_mark(text, :list_end) else find_last_mark(text, :page_end) else text.size]
   }
 
   while last_tag(text) is some(at) and is_between_entries(text[at..].trim_end()) {

@@ -13,6 +13,7 @@ pub fn read(source: Str) -> List<Bookmark> {
 
   var bookmarks = List<Bookmark>(), open: OpenLink? = none
   var at: Size = 0, open_lists = 0, open_item_lists = 0, has_list = false
+  var is_page_open = first_tag(source) == "html"
   while html_layout.next_tag(source, at) is some(start) {
     at = start + 1
     if source[start..].starts_with("<!--") {
@@ -36,6 +37,7 @@ pub fn read(source: Str) -> List<Bookmark> {
       :list_end => open_lists -= 1
       :item_list => open_item_lists += 1
       :item_list_end => open_item_lists -= 1
+      :page_end => is_page_open = false
       // A note that ends with </dl> seems to close a list. This entry shows that one is still open.
       :term => if has_list { open_lists = max(open_lists, 1) }
       :item | :link_end => {}
@@ -46,7 +48,8 @@ pub fn read(source: Str) -> List<Bookmark> {
 
   // Converting the first half of a download would lose the other half without a word.
   if open_lists > 0 { fail cut_short("a <DL> list") }
-  if open_item_lists > 0 and not has_list { fail cut_short("a <ul> list") }
+  if open_item_lists > 0 and not has_list { fail cut_short("a <ul> or <ol> list") }
+  if is_page_open and not has_list { fail cut_short("its <html> tag") }
 
   if not has_list and bookmarks.is_empty() { fail not_an_export() }
 
