@@ -157,3 +157,18 @@ test "Pocket's export is refused if it's cut between its two lists" {
   unread = "<html><body><h1>Unread</h1>\n<ul>\n<li><a href=a: tags=x>A</a></li>\n</ul>\n"
   expect read(unread + "<h1>Read Arch") fails BadExport { .. }
 }
+
+test "Safari's export, which has no list around its folders, isn't taken to be cut short" {
+  export = """
+    <!DOCTYPE NETSCAPE-Bookmark-file-1>
+    <HTML>
+    <H1>Bookmarks</H1>
+    <DT><H3 FOLDED>Favorites</H3>
+    <DL><p>
+      <DT><A HREF="a:">A</A>
+    </DL><p>
+    <DT><A HREF="b:">B</A>
+    </HTML>
+    """
+  expect read(export).map(link => link.address) == ["a:", "b:"]
+}
