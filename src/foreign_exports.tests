@@ -136,9 +136,10 @@ test "Pocket's export, which has no <DT>, is read as just its own links" (titles
 }
 
 // Exports that are a page of several lists, with no list around them all.
-table Page   | list_start: Str         | lead: Str | list_end: Str {
-  pocket     | "<h1>Unread</h1>\n<ul>" | "<li>"    | "</ul>"
-  instapaper | "<h1>Unread</h1>\n<ol>" | "<li>"    | "</ol>"
+table Page   | list_start: Str                   | lead: Str | list_end: Str {
+  pocket     | "<h1>Unread</h1>\n<ul>"           | "<li>"    | "</ul>"
+  instapaper | "<h1>Unread</h1>\n<ol>"           | "<li>"    | "</ol>"
+  safari     | "<DT><H3>Favorites</H3>\n<DL><p>" | "<DT>"    | "</DL><p>"
 }
 
 // The links have the addresses a:0, a:1 and so on.
@@ -160,4 +161,15 @@ fn Page.export(self, list_sizes: [Int]) -> Text {
 test "a page of lists is refused wherever it's cut" {
   whole = each(Page.all).export([2, 0, 1])
   for size in 0..whole.size { expect summaries(whole[..size]) fails BadExport { .. } }
+}
+
+type ListSize = Int where 0 <= it <= 3
+
+test "a whole page of lists is read as just its own links" (
+  before: List<ListSize>,
+  after: List<ListSize>,
+) {
+  sizes = (before + [1] + after).map(size => Int(size))
+  expect summaries(each(Page.all).export(sizes)).map(link => link.0)
+    == List.filled_by(sizes.sum(), number => "a:{number}")
 }
