@@ -12,8 +12,10 @@ pub fn read(source: Str) -> List<Bookmark> {
   if not is_html(source) { fail not_an_export() }
 
   var bookmarks = List<Bookmark>(), open: OpenLink? = none
-  var at: Size = 0, open_lists = 0, open_item_lists = 0, has_list = false
-  var is_page_open = first_tag(source) == "html"
+  var at: Size = 0, open_lists = 0, open_item_lists = 0, is_page_open = first_tag(source) == "html"
+
+  // Most exports have one <DL> around all their entries, but Safari's and Pocket's don't.
+  var has_list = false, has_term = false, has_outer_list = false
   while html_layout.next_tag(source, at) is some(start) {
     at = start + 1
     if source[start..].starts_with("<!--") {
@@ -33,13 +35,18 @@ pub fn read(source: Str) -> List<Bookmark> {
       :list => {
         open_lists += 1
         has_list = true
+        if not has_term { has_outer_list = true }
       }
       :list_end => open_lists -= 1
       :item_list => open_item_lists += 1
       :item_list_end => open_item_lists -= 1
       :page_end => is_page_open = false
-      // A note that ends with </dl> seems to close a list. This entry shows that one is still open.
-      :term => if has_list { open_lists = max(open_lists, 1) }
+      :term => {
+        has_term = true
+
+        // A note that ends with </dl> seems to close a list. This entry shows that one is open.
+        if has_outer_list { open_lists = max(open_lists, 1) }
+      }
       :item | :link_end => {}
     }
   }
@@ -49,7 +56,7 @@ pub fn read(source: Str) -> List<Bookmark> {
   // Converting the first half of a download would lose the other half without a word.
   if open_lists > 0 { fail cut_short("a <DL> list") }
   if open_item_lists > 0 and not has_list { fail cut_short("a <ul> or <ol> list") }
-  if is_page_open and not has_list { fail cut_short("its <html> tag") }
+  if is_page_open and not has_outer_list { fail cut_short("its <html> tag") }
 
   if not has_list and bookmarks.is_empty() { fail not_an_export() }
 
