@@ -172,3 +172,9 @@ test "Safari's export, which has no list around its folders, isn't taken to be c
     """
   expect read(export).map(link => link.address) == ["a:", "b:"]
 }
+
+test "a list in a note doesn't hide a cut in that note, or after its folder" {
+  link = "<DT><A HREF=a>A</A>\n<DD><dl><dt>x</dl>"
+  export = each("{link} and th", "<DT><H3>F</H3>\n<DL><p>\n{link}\n</DL><p>\n")
+  expect read("<DL><p>\n{export}") fails BadExport { .. }
+}
