@@ -173,3 +173,13 @@ test "a whole page of lists is read as just its own links" (
   expect summaries(each(Page.all).export(sizes)).map(link => link.0)
     == List.filled_by(sizes.sum(), number => "a:{number}")
 }
+
+test "a note keeps its own lists, and they don't hide a cut anywhere in the export" {
+  end = each(Layout.all).line_end
+  list = each("<dl></dl>", "<dl class=x>\n<dt>a\n<dd>b\n</dl>", "<dl><dd><dl><dt>a</dl></dl>")
+  note = each("{list}", "See {list} too", "{list}{list}")
+  link = "<DT><A HREF=a:>A</A>{end}<DD>{note}{end}"
+  whole = "<DL><p>{end}{link}<DT><H3>F</H3>{end}<DL><p>{end}{link}{link}</DL><p>{end}{link}</DL>"
+  for size in 0..whole.size { expect summaries(whole[..size]) fails BadExport { .. } }
+  expect summaries(whole).map(read => read.2) == [note, note, note, note]
+}
