@@ -112,8 +112,10 @@ pub fn title_end(source: Str, from: Size, lead: Mark?) -> Size {
 // Returns where the note that begins at `from` ends. Nothing marks that, so it runs up to the tags
 // that come before the next entry. The last note ends with the last list, or else with the page.
 pub fn note_end(source: Str, from: Size, lead: Mark?) -> Size {
-  var text = source[from..next_entry(source, from, lead)]
-  if from + text.size == source.size {
+  end = next_entry(source, from, lead)
+  start = from + own_lists_end(source[from..end])
+  var text = source[start..end]
+  if end == source.size {
     text =
       text[..find_last_mark(text, :list_end) else find_last_mark(text, :page_end) else text.size]
   }
@@ -122,7 +124,24 @@ pub fn note_end(source: Str, from: Size, lead: Mark?) -> Size {
     text = text[..at]
   }
 
-  from + text.size
+  start + text.size
+}
+
+// Returns the end of the last list that a note both opens and closes. A note may also leave one
+// open, so a </DL> in capitals or with a <p> after it, as exporters write them, is never its own.
+fn own_lists_end(note: Str) -> Size {
+  var at: Size = 0, end: Size = 0, open_lists = 0
+  while next_tag(note, at) is some(start) {
+    at = start + 1
+    if mark_at(note, start) == :list { open_lists += 1 }
+    after = note[start..].strip_prefix("</dl>") else continue
+    if open_lists > 0 and not after.starts_with("<p>") {
+      open_lists -= 1
+      end = note.size - after.size
+    }
+  }
+
+  end
 }
 
 fn is_between_entries(tag: Str) -> Bool {
