@@ -178,3 +178,9 @@ test "a list in a note doesn't hide a cut in that note, or after its folder" {
   export = each("{link} and th", "<DT><H3>F</H3>\n<DL><p>\n{link}\n</DL><p>\n")
   expect read("<DL><p>\n{export}") fails BadExport { .. }
 }
+
+test "a comment that opens on a title's second line doesn't hide the links after it" {
+  title = "Why is <a href=z>z</a>\n<!-- not shown?"
+  expect addresses_read("<DT><A HREF=a>{title}</A>\n<DT><A HREF=b></A>\n<DT><A HREF=c>--></A>")
+    == "a b c"
+}
