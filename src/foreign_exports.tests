@@ -183,3 +183,17 @@ test "a note keeps its own lists, and they don't hide a cut anywhere in the expo
   for size in 0..whole.size { expect summaries(whole[..size]) fails BadExport { .. } }
   expect summaries(whole).map(read => read.2) == [note, note, note, note]
 }
+
+test "no title loses a link without a word, however its markup is spread over lines" {
+  gap = each("", " x\n", "\nx ")
+  for first in Markup.all {
+    for second in Markup.all {
+      for third in Markup.all {
+        title = "{first.text}{gap}{second.text}{gap}{third.text}"
+        links = "<DT><A HREF=a>{title}</A>\n<DT><A HREF=b>B</A>\n<DT><A HREF=c>--></A>"
+        found = summaries("<DL><p>\n{links}\n</DL><p>") catch BadExport(_) { continue }
+        expect (title, found.count(link => link.0 is "a" | "b" | "c")) == (title, 3)
+      }
+    }
+  }
+}
