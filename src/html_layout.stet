@@ -155,6 +155,15 @@ pub fn heading_end(source: Str, from: Size) -> Size {
   from + (find_last_mark(text, :list) else 0)
 }
 
+// Returns where the comment that has begun before `from` ends, or none if it's never closed. One
+// that runs past an </A> and into the next entry was left open in a title, and ends with that.
+pub fn comment_end(source: Str, from: Size) -> Size? {
+  comment = source[..from + try source[from..].find_bytes("-->")]
+  entry = next_entry(comment, from, :term)
+  if entry == comment.size { return comment.size }
+  find_mark(comment[..entry], from, :link_end) else comment.size
+}
+
 fn find_mark(text: Str, from: Size, mark: Mark) -> Size? {
   var at = try next_tag(text, from)
   while mark_at(text, at) != mark { at = try next_tag(text, at + 1) }

@@ -19,7 +19,7 @@ pub fn read(source: Str) -> List<Bookmark> {
   while html_layout.next_tag(source, at) is some(start) {
     at = start + 1
     if source[start..].starts_with("<!--") {
-      at += source[at..].find_bytes("-->") else fail cut_short("a comment")
+      at = html_layout.comment_end(source, at) else fail cut_short("a comment")
       continue
     }
 
