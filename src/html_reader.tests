@@ -184,3 +184,9 @@ test "a comment that opens on a title's second line doesn't hide the links after
   expect addresses_read("<DT><A HREF=a>{title}</A>\n<DT><A HREF=b></A>\n<DT><A HREF=c>--></A>")
     == "a b c"
 }
+
+test "a stray quote is refused even if a > follows it" {
+  expect read(`<DL><DT><A HREF="javascript:s.split(">")" TAGS="x">A</A></DL>`) fails BadExport {
+    message: "line 1: a link has a stray quote in its address or its tags",
+  }
+}
