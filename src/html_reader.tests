@@ -190,3 +190,22 @@ test "a stray quote is refused even if a > follows it" {
     message: "line 1: a link has a stray quote in its address or its tags",
   }
 }
+
+test "a link with quotes in its address is refused, or else read with its date and tags" {
+  details = each(`ADD_DATE="5" TAGS="t"`, `time_added="5" tags="t"`, `ID="1" TAGS="t" ADD_DATE="5"`)
+  pieces: List<Text> = ["", "\"", "'", ">", "<", "x", " ", "/"]
+  var endings: List<Text> = [""]
+  for _ in 0..4 {
+    endings = endings.flat_map(start => pieces.map(piece => start + piece))
+  }
+
+  for ending in endings {
+    address = "a:{ending};"
+    links = read("<DL><DT><A HREF=\"{address}\" {details}>A</A></DL>") catch BadExport(_) {
+      continue
+    }
+
+    expect links[0].address == address
+    expect links[0].saved == Moment.from_seconds(5) and links[0].tags == ["t"]
+  }
+}
