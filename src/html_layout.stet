@@ -87,9 +87,13 @@ fn is_entry(source: Str, at: Size, usual_lead: Mark?) -> Bool {
   // Stopping at the next `<` keeps an unclosed quote from taking the next bookmark's attributes.
   var tokens = html.tokenizer(source[at..next_tag(source, at + 1) else source.size])
   some(:start(tag)) = tokens.next() else return is_introduced
-  (is_introduced and tag.get("href") is not none)
-    or tag.attributes.any(((name, _)) => name is "add_date" | "time_added" | "tags")
+  (is_introduced and tag.get("href") is not none) or has_details(tag)
 }
+
+// The attributes that hold a bookmark's date and tags.
+pub const detail_names: List<Text> = ["add_date", "time_added", "tags"]
+
+pub fn has_details(tag: html.Tag) -> Bool { detail_names.any(name => tag.get(name) is not none) }
 
 // Returns where the title that begins at `from` ends. That's at the last </A> on the line that has
 // the first, since a title can hold links of its own.

@@ -5,8 +5,8 @@ import ./entries { BadExport, Entry }
 import ./html_layout { Mark }
 import ./links { Bookmark }
 
-// A link whose note may be still to come.
-type OpenLink { tag: html.Tag, offset: Size, lead: Mark?, title: Text, note: Text = "" }
+// A link whose note may be still to come. Its title is as it was written.
+type OpenLink { tag: html.Tag, offset: Size, lead: Mark?, title: Str, note: Text = "" }
 
 pub fn read(source: Str) -> List<Bookmark> {
   if not is_html(source) { fail not_an_export() }
@@ -97,7 +97,7 @@ fn read_link(source: Str, offset: Size, edit at: Size) -> OpenLink {
   (tag, _) = read_tag(html_layout.escape_bare_ampersands(source[offset..from]))
   lead = html_layout.lead_of(source, offset)
   at = html_layout.title_end(source, from, lead)
-  OpenLink { tag, offset, lead, title: html_layout.plain_text(source[from..at]) }
+  OpenLink { tag, offset, lead, title: source[from..at] }
 }
 
 // Returns the tag that `text` starts with, and its size.
@@ -116,10 +116,17 @@ fn OpenLink.read_note(edit self, source: Str, edit at: Size) {
 
 const never_in_names = ascii_set("\"'<&")
 
+// A quote that isn't escaped ends its value early, and the rest turns into attributes. If a >
+// follows, the tag ends too, and its date and tags turn up in the title.
+fn OpenLink.has_stray_quote(self) -> Bool {
+  @tag.attributes.any(((name, _)) => name.find_in(never_in_names) is not none)
+    or (not html_layout.has_details(@tag)
+      and html_layout.detail_names.any(name => @title.lower_ascii().contains("\" {name}=\"")))
+}
+
 fn OpenLink.finish(self, source: Str) -> Bookmark {
-  // A quote that isn't escaped ends its value early, and the rest turns into attributes. Reading on
-  // would cut the address short, or drop tags without reporting them.
-  if @tag.attributes.any(((name, _)) => name.find_in(never_in_names) is not none) {
+  // Reading on would cut the address short, or drop tags without reporting them.
+  if @has_stray_quote() {
     fail @problem(source, "a link has a stray quote in its address or its tags")
   }
 
@@ -130,7 +137,7 @@ fn OpenLink.finish(self, source: Str) -> Bookmark {
 
   entry = Entry {
     address: @tag.get("href") else "",
-    title: @title,
+    title: html_layout.plain_text(@title),
     note: @note,
     saved,
     tags: (@tag.get("tags") else "").split(',').list(),
