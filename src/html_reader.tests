@@ -209,3 +209,7 @@ test "a link with quotes in its address is refused, or else read with its date a
     expect links[0].saved == Moment.from_seconds(5) and links[0].tags == ["t"]
   }
 }
+
+test "a link with an icon after its <DT> isn't taken into the note before it" {
+  expect addresses_read("<DT><A HREF=a>A</A>\n<DD>Note\n<DT><IMG SRC=i><A HREF=b>B</A>") == "a b"
+}
