@@ -197,3 +197,19 @@ test "no title loses a link without a word, however its markup is spread over li
     }
   }
 }
+
+table Decoration | text: Str {
+  bold           | "<B>"
+  icon           | "<IMG SRC=\"icon.png\"> "
+  styled         | "\n<span class=x><font size=2>"
+}
+
+test "decorating the links doesn't change which are found" (
+  steps: List<Step>,
+  layout: Layout,
+  decoration: Decoration,
+) {
+  export = export_of(steps, layout)
+  decorated = export.text.replace("<DT><A ", "<DT>{decoration.text}<A ")
+  expect summaries(decorated).map(link => link.0) == export.links.map(link => link.0)
+}
