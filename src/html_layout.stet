@@ -55,9 +55,17 @@ fn last_tag(text: Str) -> Size? {
 }
 
 // Returns the tag that introduces an entry at `at`. Browsers write <DT>, and Pocket writes <li>.
-pub fn lead_of(source: Str, at: Size) -> Mark? {
-  mark = try mark_at(source, try last_tag(source[..at]))
-  if mark is :term | :item { mark } else { none }
+pub fn lead_of(source: Str, at: Size) -> Mark? { mark_at(source, try find_lead(source[..at])) }
+
+// Returns the position of the <DT> or <li> that `text` ends with, but for formatting and icons.
+fn find_lead(text: Str) -> Size? {
+  var at = try last_tag(text)
+  while is_decoration(try tag_name(text[at..])) { at = try last_tag(text[..at]) }
+  if mark_at(text, at) is some(:term | :item) { at } else { none }
+}
+
+fn is_decoration(name: Str) -> Bool {
+  name is "b" | "strong" | "i" | "em" | "span" | "font" | "img"
 }
 
 // Returns where the next link or folder begins, in text that follows a link whose lead is `lead`.
@@ -122,6 +130,8 @@ pub fn note_end(source: Str, from: Size, lead: Mark?) -> Size {
   if end == source.size {
     text =
       text[..find_last_mark(text, :list_end) else find_last_mark(text, :page_end) else text.size]
+  } else {
+    text = text[..find_lead(text) else text.size]
   }
 
   while last_tag(text) is some(at) and is_between_entries(text[at..].trim_end()) {
