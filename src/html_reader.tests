@@ -213,3 +213,9 @@ test "a link with quotes in its address is refused, or else read with its date a
 test "a link with an icon after its <DT> isn't taken into the note before it" {
   expect addresses_read("<DT><A HREF=a>A</A>\n<DD>Note\n<DT><IMG SRC=i><A HREF=b>B</A>") == "a b"
 }
+
+fn note_read(note: Str) -> Text { read("<DL><DT><A HREF=a>A</A><DD>{note}</DL>")[0].note }
+
+test "a note's paragraphs aren't run together" {
+  expect note_read("<p>one</p><p>two</p>") == "one\n\ntwo"
+}
