@@ -1,3 +1,5 @@
+import html/appearance
+
 const firefox_export = """
   <!DOCTYPE NETSCAPE-Bookmark-file-1>
   <TITLE>Bookmarks</TITLE>
@@ -218,4 +220,10 @@ fn note_read(note: Str) -> Text { read("<DL><DT><A HREF=a>A</A><DD>{note}</DL>")
 
 test "a note's paragraphs aren't run together" {
   expect note_read("<p>one</p><p>two</p>") == "one\n\ntwo"
+}
+
+test "words that a browser shows apart are never joined" {
+  name = each("b", "blockquote", "br", "dd", "div", "dt", "em", "h3", "hr", "li", "p", "td", "ul")
+  tag = each("<{name}>", "</{name}>", "<{name.upper_ascii()}>")
+  if appearance.separates_words(name) { expect note_read("one{tag}two") != "onetwo" }
 }
