@@ -228,6 +228,6 @@ table formatting(tag: Str) -> Str? {
   "<br>" or "<br/>" or "<br />"                => "\n"
   "<b>" or "</b>" or "<strong>" or "</strong>" => ""
   "<i>" or "</i>" or "<em>" or "</em>"         => ""
-  "<p>" or "</p>"                              => ""
+  "<p>" or "</p>"                              => "\n"
   else                                         => none
 }
