@@ -60,3 +60,7 @@ test "no two plain ASCII endings share a key" {
   addresses = Set.of(endings.map(ending => "https://a.example/{ending}"))
   expect Set.of(addresses.map(address => key(address))).size == addresses.size
 }
+
+test "the slash after a bare host doesn't count if the host has an accent" {
+  expect key("https://münchen.example") == key("https://münchen.example/")
+}
