@@ -1,3 +1,5 @@
+import unicode
+
 expect tidy(" https://a.example/x\r\n\ty z\0 ") == "https://a.example/xy z%00"
 
 test "spellings that a browser doesn't tell apart have one key" {
@@ -63,4 +65,28 @@ test "no two plain ASCII endings share a key" {
 
 test "the slash after a bare host doesn't count if the host has an accent" {
   expect key("https://münchen.example") == key("https://münchen.example/")
+}
+
+test "case and a default port don't count, whatever the host and whatever follows it" (rest: Text) {
+  ending = each("", "/{rest}", "?{rest}", "/a\\{rest}")
+  for host in ["a.example", "münchen.example", "пример.example", "例え.example", "[::a]"] {
+    expect key(tidy("https://{host}{ending}"))
+      == key(tidy("HTTPS://{unicode.upper(host)}:443{ending}"))
+  }
+}
+
+test "hosts that a browser tells apart have different keys" {
+  (first, second) = each(
+    ("münchen", "munchen"),
+    ("İ", "i"),
+    ("straße", "strasse"),
+    ("ΟΣ", "ος"),
+    ("a\\@b", "a\\@B"),
+  )
+  expect key("https://{first}/") != key("https://{second}/")
+}
+
+test "an address inside another is compared exactly" {
+  start = each("view-source:", "https:/go?to=", "//a.example/go?to=")
+  expect key("{start}https://b.example") != key("{start}https://B.example")
 }
