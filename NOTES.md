@@ -28,7 +28,8 @@
   or homes, goes to the first in byte order, so the order of the input doesn't change the tree.
 - A tag is shown in its most used spelling. Accents count, and runs of spaces don't.
 - A space, `"`, `<`, `>` or a non-ASCII character after an address's host is the same as its percent
-  escape. Anything but a valid http, https or ftp address is only the same as its exact text.
+  escape. Anything but an http, https or ftp address with a valid host is only the same as its exact
+  text.
 - A merged link has the first spelling of its address in the input, the first title that isn't
   empty, and all of its distinct notes.
 - In an HTML export, markup in a title or a note is kept as text, except for `b`, `strong`, `i`, `em`,

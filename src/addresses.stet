@@ -1,5 +1,6 @@
 // Decides when two addresses are the same. A wrong merge loses a link, while a missed one only
 // leaves a near repeat, so this ignores no more than a browser does.
+import unicode
 import url
 
 table default_port(scheme: Str) -> u16? {
@@ -20,25 +21,33 @@ pub fn tidy(address: Str) -> Text {
 pub fn key(address: Str) -> Text { web_key(address) else address }
 
 fn web_key(address: Str) -> Text? {
-  repaired = try url.repair(address)
-  parts = try url.parse(repaired)
+  // Only the site is parsed, since a browser accepts more in the rest than url.parse does.
+  start = "://".size + try address.find_bytes("://")
+  end = address[start..].find_in(host_ends).map(size => start + size) else address.size
+  (site, rest) = (try site_key(address[..end]), address[end..])
+  slash = if rest.starts_with("/") { "" } else { "/" }
+  "{site}{slash}{rest.percent_encode(sent_unescaped)}"
+}
+
+// A site is the part of an address before its path, as in https://ann@a.example:443.
+fn site_key(site: Str) -> Text? {
+  // url.parse only accepts ASCII, so it's given a copy with an x in place of each other byte.
+  in_ascii = try site.bytes.map(byte => if byte < 128 { byte } else { u8('x') }).into_text()
+  parts = try url.parse(in_ascii)
   scheme = try parts.normalized_scheme()
   usual_port = try default_port(scheme)
-  host = (try parts.raw_host).lower_ascii()
 
-  // The rest comes from the address itself, since a repair escapes more than a browser does. It
-  // would make the fragments #a#b and #a%23b the same, which a page can tell apart.
-  after_scheme = try address.cut_text("://").1
-  rest = after_scheme[after_scheme.find_in(host_ends) else after_scheme.size..]
-  site = try url.Parts {
-    raw_scheme: scheme[..],
-    userinfo: parts.userinfo,
-    raw_host: host[..],
-    port: if parts.port == usual_port { none } else { parts.port },
-    path: if parts.path == "" { "/" } else { "" },
-  }.text()
+  authority = try site.cut_text("://").1
+  host_start = authority.find_last('@').map(at => at + 1) else 0
+  host = authority[host_start..host_start + (try parts.raw_host).size]
+  port = if parts.port is some(number) and number != usual_port { ":{number}" } else { "" }
+  "{scheme}://{authority[..host_start]}{lowercase(host)}{port}"
+}
 
-  site + rest.percent_encode(sent_unescaped)
+// A browser lowers each letter of a host by itself, so a final Σ doesn't become ς.
+fn lowercase(host: Str) -> Text {
+  if host.is_ascii() { return host.lower_ascii() }
+  host.char_list().map(letter => unicode.lower("{letter}")).join("")
 }
 
 const host_ends = ascii_set("/?#")

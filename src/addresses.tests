@@ -1,5 +1,3 @@
-import unicode
-
 expect tidy(" https://a.example/x\r\n\ty z\0 ") == "https://a.example/xy z%00"
 
 test "spellings that a browser doesn't tell apart have one key" {
