@@ -123,3 +123,11 @@ test "whatever fails, each output is the old one or the new one" with scenarios 
     check_all_or_nothing("in -o out -r lost", ignored_files: [each("out", "lost")])
   })
 }
+
+test "a tag with a run of spaces can be ignored" with scenarios {
+  with_tool(() => {
+    write_file("one", `<A HREF=a: TAGS="to  read"></A>`)
+    summary = run_command("one -o out -r lost --min-links 1 --ignore 'to  read'").stderr
+    expect summary.lines()[0] == "Unsorted (1)"
+  })
+}
