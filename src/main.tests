@@ -1,4 +1,5 @@
 // These tests run the real main on a simulated machine.
+import shlex
 import server/scenarios { CommandResult, check_all_or_nothing, read_file, run_command, write_file }
 
 const export = """
@@ -128,6 +129,18 @@ test "a tag with a run of spaces can be ignored" with scenarios {
   with_tool(() => {
     write_file("one", `<A HREF=a: TAGS="to  read"></A>`)
     summary = run_command("one -o out -r lost --min-links 1 --ignore 'to  read'").stderr
+    expect summary.lines()[0] == "Unsorted (1)"
+  })
+}
+
+test "any tag can be ignored as the export writes it" (first: Text, second: Text) with scenarios {
+  tag = "{first}{each(" ", " \t", "\u{a0}")}{second}"
+  if tag.find_in(ascii_set(",\0")) is not none { return }  // No tag can hold these.
+  with_tool(() => {
+    escaped = tag.replace("&", "&amp;").replace("\"", "&quot;")
+    write_file("one", "<A HREF=a: TAGS=\"{escaped}\"></A>")
+    option = shlex.join(["--ignore={tag}"])
+    summary = run_command("one -o out -r lost --min-links 1 {option}").stderr
     expect summary.lines()[0] == "Unsorted (1)"
   })
 }
