@@ -29,6 +29,6 @@ pub fn Entry.bookmark(self) -> Bookmark? {
 fn is_known(date: Moment) -> Bool { date.seconds() > 0 }
 
 // Turns each run of spaces and control characters into one space, and drops those at the ends.
-fn one_line(text: Str) -> Text {
+pub fn one_line(text: Str) -> Text {
   unicode.split_where(text, c => c.is_space() or c < ' ').filter(word => word != "").join(" ")
 }

@@ -92,7 +92,7 @@ fn run(options: Options) {
     max_depth: options.depth,
     min_links: options.min_links,
     threshold: options.threshold,
-    ignored_tags: options.ignore,
+    ignored_tags: options.ignore.map(tag => entries.one_line(tag)),
   }
 
   collection = filing.organize(spelling.unify(bookmarks), rules)
@@ -115,7 +115,7 @@ spec fn is_asked_for(rules: filing.Rules, options: Options) -> Bool {
   rules.max_depth == options.depth
     and rules.min_links == options.min_links
     and rules.threshold == options.threshold
-    and rules.ignored_tags == options.ignore
+    and rules.ignored_tags == options.ignore.map(tag => entries.one_line(tag))
 }
 
 fn check_outputs(options: Options) {
