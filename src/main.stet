@@ -47,6 +47,10 @@ table FailureKind | exit_code: u8 {
 }
 
 fn main() -> u8 {
+  // A run that fails never exits with 0, and nothing else changes a file.
+  claim if result == 0 { run never failed }
+  claim never uses files except [run]
+
   options = cli.read<Options>("tagfolders") catch e { return cli.report(e) }
   run(options) catch e {
     return io.report(e.kind.exit_code, "tagfolders: {system.unquoted_line(e.message)}")
@@ -127,6 +131,9 @@ fn check_outputs(options: Options) {
 }
 
 fn refuse_overlap(output: cli.File, other: cli.File, message: Str) {
+  // It never passes two names of a file that exists, or two that it couldn't compare.
+  claim if succeeds { io.is_same_file(output.path(), other.path()) returned false }
+
   // Only is_within can compare files that don't exist yet, and only is_same_file sees hard links.
   (first, second) = (output.path(), other.path())
   is_same = (io.is_same_file(first, second)
@@ -155,6 +162,13 @@ fn read_exports(files: [cli.File]) -> List<Bookmark> {
 }
 
 fn read_export(file: cli.File) -> List<Bookmark> {
+  // An export that can't be read is never passed over, and none is read in part.
+  claim before exports.read(contents) {
+    any io.Reader.read_all(_, _) returned all { contents == all }
+  }
+
+  claim if succeeds { last exports.read returned read and identical(read, result) }
+
   exports.read(io.reader(file.path()).read_all()) catch e {
     fail match e {
       BadExport(bad) => Failure { kind: :bad_export, message: "{file.text()}: {bad.message}" }
@@ -164,6 +178,11 @@ fn read_export(file: cli.File) -> List<Bookmark> {
 }
 
 fn save(file: cli.File, text: Str) {
+  // This is the only file that's written, and a failure to write it is never hidden.
+  claim never uses files except [io.save_or_print]
+  claim before io.save_or_print(out, _) { out is some(path) and identical(path, file.path()) }
+  claim if succeeds { io.save_or_print returned _ }
+
   io.save_or_print(file.path(), add => add(text)) catch e {
     fail Failure { kind: :write_failed, message: "can't save {e.unquoted()}" }
   }
