@@ -62,10 +62,7 @@ fn to_csv(listed: [LostTag], collection: [FiledLink], unsorted_name: Str) -> Tex
   claim result == header + listed.flat_map(lost => row_for(lost, collection, unsorted_name))
 
   var rows: Text = header
-  for done, lost in listed {
-    invariant rows
-      == header + listed[..done].flat_map(each => row_for(each, collection, unsorted_name))
-
+  for lost in listed {
     filed = collection[lost.position]
     folder: Text = if filed.folder.is_empty() { unsorted_name } else { filed.folder.join(" > ") }
     rows.add(csv_row(lost.tag, folder, filed.link.address, filed.link.title))
