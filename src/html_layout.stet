@@ -206,6 +206,16 @@ pub fn plain_text(written: Str) -> Text {
   plain + unescape(written[from..])
 }
 
+const longest_formatting = "</strong>".size
+
+table formatting(tag: Str) -> Str? {
+  "<br>" or "<br/>" or "<br />"                => "\n"
+  "<b>" or "</b>" or "<strong>" or "</strong>" => ""
+  "<i>" or "</i>" or "<em>" or "</em>"         => ""
+  "<p>" or "</p>"                              => "\n"
+  else                                         => none
+}
+
 fn unescape(written: Str) -> Text { html.unescape(escape_bare_ampersands(written)) }
 
 // Escapes each & that doesn't begin a whole reference, with its semicolon. Even browsers export
@@ -220,14 +230,4 @@ pub fn escape_bare_ampersands(written: Str) -> Text {
   }
 
   escaped + rest
-}
-
-const longest_formatting = "</strong>".size
-
-table formatting(tag: Str) -> Str? {
-  "<br>" or "<br/>" or "<br />"                => "\n"
-  "<b>" or "</b>" or "<strong>" or "</strong>" => ""
-  "<i>" or "</i>" or "<em>" or "</em>"         => ""
-  "<p>" or "</p>"                              => "\n"
-  else                                         => none
 }

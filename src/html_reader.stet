@@ -44,7 +44,7 @@ pub fn read(source: Str) -> List<Bookmark> {
       :term => {
         has_term = true
 
-        // A note that ends with </dl> seems to close a list. This entry shows that one is open.
+        // A note that ends with a stray </dl> seems to close a list. This shows that one is open.
         if has_outer_list { open_lists = max(open_lists, 1) }
       }
       :item | :link_end => {}
@@ -65,10 +65,13 @@ pub fn read(source: Str) -> List<Bookmark> {
 
 // This goes by how the file begins, since the notes in a CSV or RSS export can hold HTML too.
 fn is_html(source: Str) -> Bool {
-  (first_tag(source) else "") is "html" | "head" | "meta" | "title" | "body" | "h1" | "dl" | "dt"
-      | "ul" | "ol" | "li" | "a"
+  (first_tag(source) is some(name) and opening_tags.has(name))
     or source.contains("<!DOCTYPE NETSCAPE-Bookmark-file-1>")
 }
+
+const opening_tags: List<Text> = [
+  "html", "head", "meta", "title", "body", "h1", "dl", "dt", "ul", "ol", "li", "a",
+]
 
 // Returns the name of the first tag, or none if there's text before it.
 fn first_tag(source: Str) -> Text? {
