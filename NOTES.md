@@ -4,6 +4,10 @@
 - **When are two addresses the same?** Only when a browser would open the same thing: the case of
   the scheme and host, a default port and the slash after a bare host don't count. `http` and
   `https`, `www.`, a final slash, queries and fragments all do, since a wrong merge loses a link.
+  Some that a browser takes for one are still kept apart, and could be merged: a host and its `xn--`
+  form, `/x/../y` and `/y`, and `\` and `/`.
+- **Do a tiny folder's links always go to its parent?** No. One goes to the folder of another of its
+  tags, if that's deeper than the parent, or as deep and for a rarer tag. They could always move up.
 - **Where does a link go if it has `python` but not `programming`, which `python` belongs in?** It
   can't go in `programming/python`, so it goes in a `python` folder at the top, if enough links are
   like it. One tag can therefore name several folders.
@@ -12,7 +16,15 @@
 - **Is a link inside a title or a note a bookmark, if the exporter didn't escape it?** No, it stays
   in the text. But one that has a date or tags, follows a `<DT>`, or is introduced just as the
   bookmark before it was (by `<li>`, or by nothing) can't be told from a bookmark, so it's read as
-  one. An extra link does less harm than a lost one.
+  one. An extra link does less harm than a lost one. For the same reason, so is a bookmark that's
+  commented out just after a note, and a link on a later line of a title that already has one.
+- **Should an export be refused if it only might be cut short?** It isn't. One that's cut in a note
+  or just after a folder can pass, if a note has an unescaped `</dl>` that looks like the file's own:
+  it closes no list of the note's, is in capitals, or has a `<p>` after it.
+- **Is an ordinary web page an export?** It's read as one, with each link as a bookmark, since
+  Pocket's export is just a page. Asking for a date or tags would refuse most others.
+- **Should the report begin with a byte-order mark?** It doesn't. Excel needs one to show accents,
+  but some scripts would read it as part of the first heading.
 
 ## Rules that must always hold
 1. Each distinct address appears exactly once. None is lost, and none is made up.
@@ -27,14 +39,15 @@
 - A tie between parents goes to the one that shares more links. Any tie that's left, between parents
   or homes, goes to the first in byte order, so the order of the input doesn't change the tree.
 - A tag is shown in its most used spelling. Accents count, and runs of spaces don't.
+- Each `--ignore` names one tag, so `--ignore a,b` matches nothing, and gives no warning.
 - A space, `"`, `<`, `>` or a non-ASCII character after an address's host is the same as its percent
   escape. Anything but an http, https or ftp address with a valid host is only the same as its exact
   text.
 - A merged link has the first spelling of its address in the input, the first title that isn't
   empty, and all of its distinct notes.
 - In an HTML export, markup in a title or a note is kept as text, except for `b`, `strong`, `i`, `em`,
-  `p` and `br` tags, and any of the format's own tags or comments at the very end of a note. A title
-  runs to the last `</A>` on its line.
+  `p` and `br` tags, and any of the format's own tags or comments at the very end of a note. `p` and
+  `br` break the line. A title runs to the last `</A>` on the line that has the first.
 - In an HTML export, only a reference with its semicolon is decoded, so `?a&reg_id=5` stays as it is.
 - Icons, keywords, and flags such as private and unread aren't kept. Tags stay in the `TAGS`
   attribute, so the output can be converted again.
@@ -45,7 +58,7 @@
   a link does.
 - An export is refused whole, and nothing is saved, if it's cut short, isn't in UTF-8 or a character
   set that it names, or has a link with no address, an unreadable date, or a stray quote in its
-  address or tags.
+  address or tags. So is JSON with a post that has no `time` or `tags`.
 - Folders come before links, in order of name, with the unsorted folder last. Links are oldest
   first, with the undated ones last.
 - The unsorted folder is left out if it's empty, and is called `Unsorted 2` if a tag's folder at the

@@ -54,7 +54,7 @@ They're about runs that finish, so they don't rule out a crash or running out of
 **Merging**
 - Each distinct address is filed exactly once, and none is made up.
 - A link has the earliest date of its bookmarks, all of their tags, and no others. Giving a tag one
-  spelling doesn't turn it into another tag.
+  spelling doesn't turn it into another tag, and no tag is left with two.
 
 **Filing**
 - Any tag that's on at least `--min-links` links and isn't ignored can have a folder, and no other
@@ -71,17 +71,19 @@ They're about runs that finish, so they don't rule out a crash or running out of
   unsorted folder never has the name of a tag's folder beside it.
 - The bookmark file is that tree in the import format, with one entry for each link, which has its
   address, date and tags. No text in it has an unescaped `<`, `>` or `"`.
-- The report is given one row for each tag that's missing from a link's path, with that link's folder,
-  address and title, and no other rows but the header.
+- The report has one row for each tag that's missing from a link's path, made from that link's
+  folder, address and title, and no other rows but the header.
 - A run that succeeds has saved both files, and made them from the bookmarks of all the exports, by
-  the options that it was given.
+  the options that it was given. If reading an export or saving a file fails, it doesn't exit with 0.
 - Nothing is saved to a file until it has passed a comparison with every export.
 
 **Only tested**
-- Reading the exports. Generated exports in several layouts, with unescaped markup in their titles,
-  notes and folder names, have to give exactly their own links. They were written from knowledge of
-  the formats, and no real export has been tried.
-- Deciding which addresses are the same, and which title, notes and spellings a merged link keeps.
+- Reading the exports, and noticing that one is damaged or in another format. Generated exports in
+  several layouts, with unescaped markup in their titles, notes and folder names, have to give
+  exactly their own links. They were written from knowledge of the formats, and no real export has
+  been tried. NOTES.md has the cases that can't be told apart.
+- Deciding which addresses are the same, tidying the spaces in a tag, and which title, notes and
+  spellings a merged link keeps.
 - Ties between parents, and the choice between equally deep folders. The whole filing is compared
   with a slow model.
 - The order of folders, links and rows, and the outline and totals that are printed.
