@@ -38,13 +38,25 @@ test "any tag, address and title read back from their row" (tag: Text, address: 
   rows = csv.rows(report_on([bookmark]), ',')
   expect rows.size == 1 + bookmark.tags.size
   for i, lost in bookmark.tags {
-    expect rows[i + 1].map(cell => "{csv.unescape_formula(cell)}")
-      == [lost, "Unsorted", bookmark.address, bookmark.title]
+    var cells = rows[i + 1].map(cell => "{csv.unescape_formula(cell)}")
+    if has_to_be_exact(bookmark.address) { cells[2] = rows[i + 1][2] }
+    expect cells == [lost, "Unsorted", bookmark.address, bookmark.title]
   }
 }
 
+// Whether `address` has a letter or digit at its start, and after each semicolon that anything but
+// another one follows.
+fn has_to_be_exact(address: Str) -> Bool {
+  for at, byte in address.bytes {
+    starts_cell = at == 0 or address[at - 1] == ';'
+    if starts_cell and not (byte.is_letter() or byte.is_digit() or byte == ';') { return false }
+  }
+
+  true
+}
+
 test "an address with a sign after a comma is reported as it is" {
-  address = "https://maps.example/place/Paris,+France/@40.7,-74.0,15z"
+  address = each("https://maps.example/place/Paris,+France/@40.7,-74.0,15z", "a,'-")
   bookmark = Bookmark { key: address, address, tags: ["x"] }
   expect csv.rows(report_on([bookmark]), ',')[1][2] == address
 }
