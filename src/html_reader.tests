@@ -227,3 +227,7 @@ test "words that a browser shows apart are never joined" {
   tag = each("<{name}>", "</{name}>", "<{name.upper_ascii()}>")
   if appearance.separates_words(name) { expect note_read("one{tag}two") != "onetwo" }
 }
+
+test "a note keeps a zero-width no-break space, wherever it is" {
+  expect note_read("{each("", "\n")}\u{feff}a") == "\u{feff}a"
+}
