@@ -19,7 +19,7 @@ pub fn Entry.bookmark(self) -> Bookmark? {
     key: addresses.key(address),
     address,
     title: one_line(@title),
-    note: @note.lines().map(line => one_line(line)).join("\n").trim(),
+    note: @note.split('\n').map(line => one_line(line)).join("\n").trim(),
     saved: if @saved is some(date) and is_known(date) { date } else { none },
     tags: @tags.map(tag => one_line(tag)).filter(tag => tag != ""),
   }
