@@ -1,45 +1,46 @@
 # Notes
 
 ## Open questions about the spec
-- **When are two addresses the same?** Only when a browser would open the same thing: the case of
-  the scheme and host, a default port and the slash after a bare host don't count. `http` and
-  `https`, `www.`, a final slash, queries and fragments all do, since a wrong merge loses a link.
-  Some that a browser takes for one are still kept apart, and could be merged: a host and its `xn--`
-  form, `/x/../y` and `/y`, and `\` and `/`.
-- **Do a tiny folder's links always go to its parent?** No. One goes to the folder of another of its
-  tags, if that's deeper than the parent, or as deep and for a rarer tag. They could always move up.
-- **Where does a link go if it has `python` but not `programming`, which `python` belongs in?** It
-  can't go in `programming/python`, so it goes in a `python` folder at the top, if enough links are
-  like it. One tag can therefore name several folders.
-- **Are `Python` and `python` one tag?** Yes. "A tag it really had" ignores case.
-- **Do the folders in an export count as tags?** No, and they aren't kept.
-- **Is a link inside a title or a note a bookmark, if the exporter didn't escape it?** No, it stays
-  in the text. But one that has a date or tags, follows a `<DT>`, or is introduced just as the
-  bookmark before it was (by `<li>`, or by nothing) can't be told from a bookmark, so it's read as
-  one. An extra link does less harm than a lost one. For the same reason, so is a bookmark that's
-  commented out just after a note, and a link on a later line of a title that already has one.
-- **Should an export be refused if it only might be cut short?** It isn't. One that's cut in a note
-  or just after a folder can pass, if a note has an unescaped `</dl>` that looks like the file's own:
-  it closes no list of the note's, is in capitals, or has a `<p>` after it.
-- **Is an ordinary web page an export?** It's read as one, with each link as a bookmark, since
-  Pocket's export is just a page. Asking for a date or tags would refuse most others.
-- **Should the report begin with a byte-order mark?** It doesn't. Excel needs one to show accents,
-  but some scripts would read it as part of the first heading.
+None.
 
 ## Rules that must always hold
 1. Each distinct address appears exactly once. None is lost, and none is made up.
 2. A link keeps the earliest date on which I saved it.
-3. A link only sits under folders named for tags that it really had, or in the unsorted folder.
-4. Every tag that's missing from a link's folder path is reported, and no other is.
+3. Whatever the hints, a link only sits under folders named for tags that it really had, in some
+   spelling, or in the unsorted folder.
+4. Every tag that's missing from a link's folder path is reported once, and no other is.
 5. No folder is deeper than I allowed, and none but the unsorted folder is tiny.
-6. My export is never overwritten.
+6. My exports and my hints file are never overwritten.
+7. My hints are obeyed, whatever the order of their lines. Wherever a nested tag is in a link's path,
+   its hinted parent comes just before it, if the link has that parent and it can have a folder. A
+   `top` or weak tag's folder is always at the top.
 
 ## Other rules that a user would notice
-- Of two tags that are on equally many links, neither goes inside the other.
+- Of two tags that are on equally many links, neither is inferred to be the other's parent.
+- A tiny folder's link goes to the folder of another of its tags, and not to the parent, if that's
+  deeper than the parent, or as deep and for a rarer tag that isn't weak.
+- A link that has `python` but not `programming`, which `python` belongs in, goes in a `python` folder
+  at the top, if enough links are like it. So one tag can name several folders, even a nested one.
 - A tie between parents goes to the one that shares more links. Any tie that's left, between parents
   or homes, goes to the first in byte order, so the order of the input doesn't change the tree.
-- A tag is shown in its most used spelling. Accents count, and runs of spaces don't.
-- Each `--ignore` names one tag, so `--ignore a,b` matches nothing, and gives no warning.
+- `Python` and `python` are one tag. Accents count, and runs of spaces don't. A tag is shown in its
+  most used spelling, unless a `same` hint names it. The other hints don't change its spelling.
+- Each `--ignore` names one tag, so `--ignore a,b` matches nothing, and gets a warning. So does an
+  empty one.
+- A hint's word ends at the first colon, and `#` only starts a comment at the start of a line, so a
+  tag can hold either. It can't hold a comma.
+- A `same` line may have just one tag, which sets its spelling, and may repeat a spelling of its own.
+  A tag may be both `top` and weak.
+- A tag that's nested in one that can't have a folder is still placed by that hint, so no other parent
+  is inferred for it.
+- Only one mistake in a hints file is reported. Of two lines that clash, it names the later. Clashes
+  are looked for after the exports are read, so a damaged export is reported before them.
+- The spellings of a `same` line get one warning between them, which names the first, and only if no
+  link has any of them.
+- Two addresses are the same only when a browser would open the same thing: the case of the scheme
+  and host, a default port and the slash after a bare host don't count. `http` and `https`, `www.`, a
+  final slash, queries and fragments all do, since a wrong merge loses a link. As a limit, a host and
+  its `xn--` form, `/x/../y` and `/y`, and `\` and `/` are kept apart too.
 - A space, `"`, `<`, `>` or a non-ASCII character after an address's host is the same as its percent
   escape. Anything but an http, https or ftp address with a valid host is only the same as its exact
   text.
@@ -48,6 +49,11 @@
 - In an HTML export, markup in a title or a note is kept as text, except for `b`, `strong`, `i`, `em`,
   `p` and `br` tags, and any of the format's own tags or comments at the very end of a note. `p` and
   `br` break the line. A title runs to the last `</A>` on the line that has the first.
+- An unescaped link in a title or a note stays in the text. As a limit, one that has a date or tags,
+  follows a `<DT>`, or is introduced just as the bookmark before it was (by `<li>`, or by nothing)
+  is read as a bookmark, since an extra link does less harm than a lost one. So is a bookmark that's
+  commented out just after a note, and a link on a later line of a title that already has one.
+- The folders in an export don't count as tags, and aren't kept.
 - In an HTML export, only a reference with its semicolon is decoded, so `?a&reg_id=5` stays as it is.
 - Icons, keywords, and flags such as private and unread aren't kept. Tags stay in the `TAGS`
   attribute, so the output can be converted again.
@@ -55,10 +61,13 @@
   no known date is written without one. One that's too large to be in seconds is read as
   milliseconds or microseconds.
 - A file is only read as HTML if it has the bookmark format's doctype, or begins as a page, a list or
-  a link does.
+  a link does. So an ordinary web page is read as an export, with each link as a bookmark.
 - An export is refused whole, and nothing is saved, if it's cut short, isn't in UTF-8 or a character
   set that it names, or has a link with no address, an unreadable date, or a stray quote in its
   address or tags. So is JSON with a post that has no `time` or `tags`.
+- As a limit, an export that's cut in a note or just after a folder can pass, if a note has an
+  unescaped `</dl>` that looks like the file's own: it closes no list of the note's, is in capitals,
+  or has a `<p>` after it.
 - Folders come before links, in order of name, with the unsorted folder last. Links are oldest
   first, with the undated ones last.
 - The unsorted folder is left out if it's empty, and is called `Unsorted 2` if a tag's folder at the
@@ -66,6 +75,7 @@
 - In the report, a `'` goes before what a spreadsheet could run as a formula, at the start of a cell
   or after a comma or semicolon in it. An address is always exact if it has an ASCII letter or digit
   at its start and after each semicolon.
+- The report has no byte-order mark, so Excel has to be told that it's UTF-8 to show accents.
 - Each output is replaced whole or not at all, the report first. If the second save fails, the new
   report is left beside the old bookmark file.
-- The outline and the totals go to standard error.
+- The outline and the totals go to standard error, after any warnings.
