@@ -1,0 +1,35 @@
+// Reads the file in which the user corrects the tree.
+import ./entries
+
+pub type Kind = same | nest | top | weak
+pub data Hint { line_number: Int, kind: Kind, tags: List<Text> }
+
+// Why the hints can't be obeyed.
+pub data BadHint { line_number: Int, message: Text }
+
+// Checks each line by itself, and not whether the lines agree.
+pub fn parse(text: Str) -> List<Hint> {
+  var hints = List<Hint>()
+  for index, written in text.lines() {
+    line = entries.one_line(written)
+    if line != "" and not line.starts_with("#") { hints.push(parse_line(line, index + 1)) }
+  }
+
+  hints
+}
+
+fn parse_line(line: Str, line_number: Int) -> Hint {
+  (word, some(list)) = line.cut(':')
+    else fail BadHint { line_number, message: "a hint needs a colon after its first word" }
+
+  kind = Kind.from_name(word.trim())
+    else fail BadHint { line_number, message: "\"{word.trim()}\" isn't same, nest, top or weak" }
+
+  tags = list.split(',').map(tag => entries.one_line(tag))
+  if tags.has("") { fail BadHint { line_number, message: "a tag is empty" } }
+  if kind is :nest and tags.size < 2 {
+    fail BadHint { line_number, message: "nest needs at least two tags" }
+  }
+
+  Hint { line_number, kind, tags }
+}
