@@ -7,6 +7,10 @@ pub data Hint { line_number: Int, kind: Kind, tags: List<Text> }
 // Why the hints can't be obeyed.
 pub data BadHint { line_number: Int, message: Text }
 
+pub fn Hint.refusal(self, message: Str) -> BadHint {
+  BadHint { line_number: @line_number, message }
+}
+
 // Checks each line by itself, and not whether the lines agree.
 pub fn parse(text: Str) -> List<Hint> {
   var hints = List<Hint>()

@@ -10,10 +10,12 @@ import ./exports
 import ./filing { Positive }
 import ./folders
 import ./hierarchy { Percent }
+import ./hints { BadHint, Hint }
 import ./html_writer
 import ./links { Bookmark }
 import ./report
 import ./spelling
+import ./synonyms { Synonyms }
 
 // Turns tagged bookmarks into a folder tree that a browser can import.
 data Options {
@@ -24,6 +26,7 @@ data Options {
   min_links: Positive = 3,  // fold a folder with fewer links than this into its parent
   threshold: Percent = 80,  // nest a tag if this percentage of its links have a broader one
   ignore: List<Text>,       // make no folder for this tag, such as toread
+  hints: cli.File?,         // correct the tree by the same, nest, top and weak lines in this file
 }
 
 Options is cli.Cli {
@@ -31,6 +34,7 @@ Options is cli.Cli {
   out as "-o --out FILE",
   report as "-r --report FILE",
   ignore as "--ignore TAG",
+  hints as "--hints FILE",
   depth as "--depth N",
   min_links as "--min-links N",
   threshold as "--threshold PERCENT"
@@ -66,19 +70,25 @@ fn run(options: Options) {
     every export in options.exports { refuse_overlap(file, export) returned _ }
   }
 
+  claim before save(file, _) {
+    if options.hints is some(input) { refuse_overlap(file, input) returned _ }
+  }
+
   claim never uses files except [files.read, save]
 
   // What's filed is all that was read, by the rules that the user asked for.
-  claim filing.organize.calls.size <= 1
-  claim before filing.organize(unified, rules) {
-    is_asked_for(rules, options) and any read_exports(files) returned read {
-      identical(files, options.exports) and identical(unified, spelling.unify(read))
-    }
+  claim organize.calls.size <= 1
+  claim before organize(bookmarks, given, asked) {
+    identical(asked, options)
+      and (any read_exports(files) returned read {
+        identical(files, options.exports) and identical(bookmarks, read)
+      })
+      and any read_hints(file) returned read { identical(file, options.hints) and given == read }
   }
 
   // Both files are saved, and they're made from the same filed links.
   claim before save(file, text) {
-    any filing.organize(_, _) returned collection {
+    any organize(_, _, _) returned collection {
       if save.calls.size == 0 {
         identical(file, options.report)
           and text == report.write(collection, folders.unsorted_name(collection))
@@ -91,15 +101,9 @@ fn run(options: Options) {
   claim if succeeds { save.calls.size == 2 and save never failed }
 
   check_outputs(options)
+  given = read_hints(options.hints)
   bookmarks = read_exports(options.exports)
-  rules = filing.Rules {
-    max_depth: options.depth,
-    min_links: options.min_links,
-    threshold: options.threshold,
-    ignored_tags: options.ignore.map(tag => entries.one_line(tag)),
-  }
-
-  collection = filing.organize(spelling.unify(bookmarks), rules)
+  collection = organize(bookmarks, given, options) catch e { fail hint_failure(options.hints, e) }
   totals = describe_totals(bookmarks.size, collection)
 
   // The report goes first, so that there's never a new bookmark file without one.
@@ -115,11 +119,41 @@ fn run(options: Options) {
   io.print_error(totals)
 }
 
-spec fn is_asked_for(rules: filing.Rules, options: Options) -> Bool {
+fn organize(bookmarks: [Bookmark], given: [Hint], options: Options) -> List<filing.FiledLink> {
+  claim before spelling.unify(read, its_hints, ignored, same) {
+    identical(read, bookmarks)
+      and its_hints == given
+      and ignored == options.ignore.map(tag => entries.one_line(tag))
+      and same.is_from(given)
+  }
+
+  claim before filing.organize(filed, rules) {
+    any spelling.unify(_, _, _, _) returned unified {
+      identical(filed, unified.bookmarks) and is_asked_for(rules, options, unified)
+    }
+  }
+
+  claim if succeeds {
+    last filing.organize returned collection and identical(collection, result)
+  }
+
+  ignored = options.ignore.map(tag => entries.one_line(tag))
+  unified = spelling.unify(bookmarks, given, ignored, Synonyms(given))
+  rules = filing.Rules {
+    max_depth: options.depth,
+    min_links: options.min_links,
+    threshold: options.threshold,
+    ignored_tags: unified.ignored,
+  }
+
+  filing.organize(unified.bookmarks, rules)
+}
+
+spec fn is_asked_for(rules: filing.Rules, options: Options, unified: spelling.Unified) -> Bool {
   rules.max_depth == options.depth
     and rules.min_links == options.min_links
     and rules.threshold == options.threshold
-    and rules.ignored_tags == options.ignore.map(tag => entries.one_line(tag))
+    and rules.ignored_tags == unified.ignored
 }
 
 fn check_outputs(options: Options) {
@@ -127,6 +161,11 @@ fn check_outputs(options: Options) {
   for file in options.exports {
     refuse_overlap(options.out, file, "--out would overwrite an export")
     refuse_overlap(options.report, file, "--report would overwrite an export")
+  }
+
+  if options.hints is some(file) {
+    refuse_overlap(options.out, file, "--out would overwrite the hints file")
+    refuse_overlap(options.report, file, "--report would overwrite the hints file")
   }
 }
 
@@ -142,6 +181,36 @@ fn refuse_overlap(output: cli.File, other: cli.File, message: Str) {
   }
 
   if is_same { fail Failure { kind: :bad_argument, message } }
+}
+
+fn read_hints(file: cli.File?) -> List<Hint> {
+  // A hints file that can't be read is never passed over.
+  claim before hints.parse(text) {
+    any io.read_text(path, _) returned read {
+      text == read and file is some(named) and identical(path, named.path())
+    }
+  }
+
+  claim if succeeds {
+    if file is none {
+      result.is_empty()
+    } else {
+      last hints.parse returned given and given == result
+    }
+  }
+
+  path = file?.path() else return []
+  hints.parse(io.read_text(path)) catch e {
+    fail match e {
+      BadHint(bad) => hint_failure(file, bad)
+      io.Error(cause) => Failure { kind: :bad_argument, message: cause.unquoted() }
+    }
+  }
+}
+
+fn hint_failure(file: cli.File?, bad: BadHint) -> Failure {
+  name = file?.text() else panic("there are no hints without a file")
+  Failure { kind: :bad_argument, message: "{name}: line {bad.line_number}: {bad.message}" }
 }
 
 fn read_exports(files: [cli.File]) -> List<Bookmark> {

@@ -1,7 +1,9 @@
 import ./samples { bookmarks_tagged }
 
-fn unified(groups: [(Int, Str)]) -> Text {
-  unify(bookmarks_tagged(groups)).flat_map(bookmark => bookmark.tags).join(" ")
+fn unified(groups: [(Int, Str)], text: Str = "") -> Text {
+  given = hints.parse(text)
+  bookmarks = unify(bookmarks_tagged(groups), given, [], Synonyms(given)).bookmarks
+  bookmarks.flat_map(bookmark => bookmark.tags).join(" ")
 }
 
 test "the most used spelling wins, and a tie doesn't depend on the order" {
@@ -12,4 +14,18 @@ test "the most used spelling wins, and a tie doesn't depend on the order" {
 
 test "accents count, but not how they were typed" {
   expect unified([(2, "café"), (1, "CAFE\u{301} cafe")]) == "café café café cafe"
+}
+
+test "a same hint's first spelling wins, even if no link has it" {
+  expect unified([(2, "JS go"), (1, "es")], "same: JavaScript, js, ES")
+    == "JavaScript go JavaScript go JavaScript"
+  expect unified([(2, "ios")], "same: iOS") == "iOS iOS"
+}
+
+test "the other hints take the links' spelling" {
+  given = hints.parse("nest: Code, JS\ntop: Code\nsame: javascript, js")
+  after = unify(bookmarks_tagged([(1, "code")]), given, ["CODE", "Js"], Synonyms(given))
+  expect after.bookmarks[0].tags == ["code"]
+  expect after.hints[0].tags == ["code", "javascript"]
+  expect after.ignored == ["code", "javascript"]
 }

@@ -1,0 +1,103 @@
+// These tests run the real main with a hints file, on a simulated machine.
+import server/scenarios { CommandResult, read_file, run_command, write_file }
+import ./main as program
+
+const command = "in.html -o out.html -r lost.csv --hints hints.txt"
+
+fn entry(number: Int, tags: Str, date: Int? = none) -> Text {
+  saved = date else (1_600_000_000 + number)
+  "<DT><A HREF=\"https://x.example/{number}\" ADD_DATE=\"{saved}\" TAGS=\"{tags}\">T{number}</A>"
+}
+
+// The export has a link for each of `tags`, and they're numbered from 1.
+fn with_files(tags: [Str], hints: Str, scene: fn()) {
+  entries = List.filled_by(tags.size, i => entry(i + 1, tags[i])).join("\n")
+  export = "<!DOCTYPE NETSCAPE-Bookmark-file-1>\n<DL><p>\n{entries}\n</DL><p>\n"
+  scenarios.run(
+    program.main,
+    autostart: false,
+    files: [("in.html", export), ("hints.txt", hints)],
+    scene,
+  )
+}
+
+// The bookmark file, after its heading.
+fn saved_tree() -> Text? { (try read_file("out.html")).cut_text("</H1>\n").1 }
+
+fn expect_refusal(arguments: Str, message: Str) {
+  expect run_command(arguments) == CommandResult { exit_code: 2, stderr: "tagfolders: {message}\n" }
+  expect read_file("out.html") is none and read_file("lost.csv") is none
+}
+
+test "the spellings in a same hint are counted, filed and shown as one tag" with scenarios {
+  tags = ["code,js", "code,JS,javascript", "ecmascript,code", "code"]
+  with_files(tags, "# My corrections\r\n\r\n same : JavaScript ,js, ecmascript\r\n", () => {
+    write_file("more.html", entry(3, "js", 1_500_000_000))
+    expect run_command("{command} more.html").exit_code == 0
+    expect saved_tree() == """
+      <DL><p>
+          <DT><H3>code</H3>
+          <DL><p>
+              <DT><H3>JavaScript</H3>
+              <DL><p>
+                  {entry(3, "JavaScript,code", 1_500_000_000)}
+                  {entry(1, "code,JavaScript")}
+                  {entry(2, "code,JavaScript")}
+              </DL><p>
+              {entry(4, "code")}
+          </DL><p>
+      </DL><p>
+
+      """
+  })
+}
+
+test "a tag can be ignored in any spelling, and is reported once" with scenarios {
+  with_files(["js,ecmascript"], "same: JavaScript, js, ecmascript, es", () => {
+    expect run_command("{command} --min-links 1 --ignore ES").exit_code == 0
+    expect read_file("lost.csv")
+      == "tag,folder,address,title\nJavaScript,Unsorted,https://x.example/1,T1\n"
+  })
+}
+
+test "an empty hints file changes nothing" with scenarios {
+  with_files(["a,b", "A", "a", "c"], each("", "\u{feff}# None yet\n"), () => {
+    expect run_command(command) == run_command("in.html -o plain.html -r plain.csv")
+    expect read_file("out.html") is some(saved) and read_file("plain.html") == saved
+    expect read_file("lost.csv") == read_file("plain.csv")
+  })
+}
+
+test "a wrong hint is refused by its file and line" with scenarios {
+  (hints, message) = each(
+    (
+      "# My corrections\ntop: web\ninside: web, js\n",
+      `line 3: "inside" isn't same, nest, top or weak`,
+    ),
+    ("same: a, b\nsame: c, b\n", `line 2: "b" is in two same lines`),
+  )
+  with_files(["web,js"], hints, () => expect_refusal(command, "hints.txt: {message}"))
+}
+
+test "a hints file that can't be read is refused" with scenarios {
+  with_files(["web,js"], "", () => {
+    latin1: List<u8> = ['#', 0xe9]
+    write_file("hints.txt", latin1)
+    expect_refusal(command, "hints.txt: it isn't UTF-8 text")
+    expect_refusal("in.html -o out.html -r lost.csv --hints gone", "gone: no such file or folder")
+  })
+}
+
+test "an output never replaces the hints" with scenarios {
+  with_files(["web,js"], "top: web\n", () => {
+    expect_refusal(
+      "in.html -o ./hints.txt -r lost.csv --hints hints.txt",
+      "--out would overwrite the hints file",
+    )
+    expect_refusal(
+      "in.html -o out.html -r hints.txt --hints hints.txt",
+      "--report would overwrite the hints file",
+    )
+    expect read_file("hints.txt") == "top: web\n"
+  })
+}
