@@ -101,3 +101,21 @@ test "an output never replaces the hints" with scenarios {
     expect read_file("hints.txt") == "top: web\n"
   })
 }
+
+test "each tag that no link has in any spelling gets one warning" with scenarios {
+  hints = "same: JavaScript, js, es\nsame: Go, golang\nweak: vidoe, Vidoe\nnest: web, golang"
+  with_files(["Web,js"], hints, () => {
+    run = run_command("{command} --ignore vidoe --ignore a,b --ignore es")
+    expect run == CommandResult {
+      stderr: """
+        tagfolders: warning: no link has the tag "Go"
+        tagfolders: warning: no link has the tag "Vidoe"
+        tagfolders: warning: no link has the tag "a,b"
+        Unsorted (1)
+        Filed 1 link, after merging 0 repeats.
+        The report lists 2 lost tags, on 1 link.
+
+        """,
+    }
+  })
+}

@@ -146,6 +146,12 @@ fn organize(bookmarks: [Bookmark], given: [Hint], options: Options) -> List<fili
     ignored_tags: unified.ignored,
   }
 
+  for tag in unified.unused_tags().keys().sorted() {
+    io.print_error(
+      "tagfolders: warning: no link has the tag \"{printf.replace_control_chars(tag)}\""
+    )
+  }
+
   filing.organize(unified.bookmarks, rules)
 }
 

@@ -141,6 +141,10 @@ test "any tag can be ignored as the export writes it" (first: Text, second: Text
     write_file("one", "<A HREF=a: TAGS=\"{escaped}\"></A>")
     option = shlex.join(["--ignore={tag}"])
     summary = run_command("one -o out -r lost --min-links 1 {option}").stderr
-    expect summary.lines()[0] == "Unsorted (1)"
+
+    // The readers drop a tag that's all spaces, so no link has it.
+    is_blank = entries.one_line(tag) == ""
+    warning = if is_blank { "tagfolders: warning: no link has the tag \"\"\n" } else { "" }
+    expect summary.starts_with("{warning}Unsorted (1)\n")
   })
 }

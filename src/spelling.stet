@@ -33,6 +33,22 @@ pub fn unify(bookmarks: [Bookmark], given: [Hint], ignored: [Text], same: Synony
   }
 }
 
+// The tags that are in a hint or are ignored, but that no bookmark has.
+pub fn Unified.unused_tags(self) -> Set<Text> {
+  claim every tag: Text {
+    result.has(tag)
+      == ((@ignored.has(tag) or any hint in @hints { hint.tags.has(tag) })
+        and every bookmark in @bookmarks { not bookmark.tags.has(tag) })
+  }
+
+  var unused = Set.of(named_tags(@hints, @ignored))
+  for bookmark in @bookmarks {
+    for tag in bookmark.tags { _ = unused.swap_remove(tag) }
+  }
+
+  unused
+}
+
 fn named_tags(given: [Hint], ignored: [Text]) -> List<Text> {
   given.flat_map(hint => hint.tags) + ignored
 }
