@@ -33,8 +33,8 @@ None.
   A tag may be both `top` and weak.
 - A tag that's nested in one that can't have a folder is still placed by that hint, so no other parent
   is inferred for it.
-- Only one mistake in a hints file is reported. Of two lines that clash, it names the later. Clashes
-  are looked for after the exports are read, so a damaged export is reported before them.
+- Only one mistake in a hints file is reported. If hints clash over where a tag goes, it names the
+  first `nest` line that can't be obeyed. A damaged export is reported before such a clash.
 - The spellings of a `same` line get one warning between them, which names the first, and only if no
   link has any of them.
 - Two addresses are the same only when a browser would open the same thing: the case of the scheme
