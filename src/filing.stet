@@ -4,6 +4,7 @@ part homes, proofs/filing
 import unicode
 import ./hierarchy { Hierarchy, Percent }
 import ./links { Bookmark, Link }
+import ./placement { Placement }
 
 pub type Positive = Int where it >= 1
 
@@ -12,6 +13,7 @@ pub data Rules {
   min_links: Positive,
   threshold: Percent,
   ignored_tags: List<Text> = [],
+  hinted: Placement = Placement.empty(),
 }
 
 fn Rules.allows_folder(self, tag: Str, link_count: Size) -> Bool {
@@ -60,8 +62,12 @@ fn file_all(all_links: [Link], rules: Rules) -> List<FiledLink> {
   claim is_well_filed(result, rules)
   claim every tag: Text { count_unsorted(result, tag, rules) < rules.min_links }
 
-  tags =
-    hierarchy.infer(all_links, rules.threshold, (tag, count) => rules.allows_folder(tag, count))
+  tags = hierarchy.infer(
+    all_links,
+    rules.threshold,
+    rules.hinted,
+    (tag, count) => rules.allows_folder(tag, count),
+  )
   homes = choose_homes(all_links, tags, rules)
   collection =
     List.filled_by(all_links.size, i => FiledLink { link: all_links[i], folder: homes[i] })
@@ -113,7 +119,7 @@ pub spec fn count_under(collection: [FiledLink], folder: [Text]) -> Int {
 
 // The hierarchy has each tag that's used enough and isn't ignored, in its right place.
 spec fn is_hierarchy_of(tags: Hierarchy, all_links: [Link], rules: Rules) -> Bool {
-  tags.follows(all_links, rules.threshold) and every tag: Text {
+  tags.follows(all_links, rules.threshold, rules.hinted) and every tag: Text {
     tags.has(tag)
       == (hierarchy.count_tagged(all_links, tag) >= rules.min_links and not rules.ignores(tag))
   }
@@ -130,7 +136,8 @@ spec fn follows_hierarchy(collection: [FiledLink], tags: Hierarchy, rules: Rules
     }
 }
 
-// Whether `path` leads to one of the link's tags, through just those broader tags that it has too.
+// Whether `path` leads to one of the link's tags, through just those outer tags that it has too,
+// and that can have a folder.
 spec fn could_go_in(link: Link, path: FolderPath, tags: Hierarchy, max_depth: Int) -> Bool {
   claim if result {
     0 < path.size <= max_depth and every name in path { link.tags.has(name) and tags.has(name) }
@@ -140,7 +147,8 @@ spec fn could_go_in(link: Link, path: FolderPath, tags: Hierarchy, max_depth: In
   link.tags.has(tag)
     and tags.has(tag)
     and path.size <= max_depth
-    and path == tags.ancestors(tag).filter(name => link.tags.has(name)) + [tag]
+    and path
+      == tags.nesting.ancestors(tag).filter(name => link.tags.has(name) and tags.has(name)) + [tag]
 }
 
 spec fn count_held_back(

@@ -1,18 +1,12 @@
-// Works out which tags belong inside others, from how they were used together.
+// Works out which tags belong inside others, from the hints and from how they were used together.
+import ./forest { Forest }
 import ./links { Link }
+import ./placement { Placement }
 
 pub type Percent = Int where 1 <= it <= 100
 
-// A forest of tags.
-pub type Hierarchy { nodes: Map<Text, Node> }
-  // A parent is on more links than its child, so there are no cycles.
-  claim every _, node in @nodes {
-    if node.parent is some(parent) {
-      @nodes.get(parent) is some(outer) and outer.link_count > node.link_count
-    }
-  }
-
-type Node { link_count: Size, parent: Text? }
+// `link_counts` has the tags that can have a folder. Hints can put others in `nesting` too.
+pub type Hierarchy { link_counts: Map<Text, Size>, pub readonly nesting: Forest }
 
 pub spec fn count_tagged(links: [Link], tag: Str) -> Int { links.count(link => link.tags.has(tag)) }
 
@@ -26,43 +20,65 @@ spec fn is_broader_on(links: [Link], outer: Str, inner: Str, threshold: Int) -> 
     and 100 * count_shared(links, inner, outer) >= threshold * count_tagged(links, inner)
 }
 
-// Whether each tag is inside the narrowest one that's broader, and at the top if none is.
-pub spec fn Hierarchy.follows(self, links: [Link], threshold: Int) -> Bool {
-  every tag, node in @nodes {
-    node.link_count == count_tagged(links, tag)
-      and is_right_parent(node.parent, tag, @nodes, links, threshold)
+// Whether each tag is where a hint puts it, or else inside the narrowest one that can hold it, or
+// else at the top.
+pub spec fn Hierarchy.follows(self, links: [Link], threshold: Int, hinted: Placement) -> Bool {
+  (every tag, count in @link_counts { count == count_tagged(links, tag) }) and every tag: Text {
+    if @has(tag) and not hinted.places(tag) {
+      is_right_parent(
+        @nesting.parent(tag),
+        tag,
+        @link_counts,
+        links,
+        threshold,
+        @nesting,
+        hinted.weak,
+      )
+    } else {
+      @nesting.parent(tag) == hinted.nesting.parent(tag)
+    }
   }
 }
 
+// A broader tag is only passed over if it's weak, or is inside `tag`.
 spec fn is_right_parent<V>(
   choice: Text?,
   tag: Str,
   tags: Map<Text, V>,
   links: [Link],
   threshold: Int,
+  nesting: Forest,
+  weak: Set<Text>,
 ) -> Bool {
   (if choice is some(parent) {
-    tags.has(parent) and is_broader_on(links, parent, tag, threshold)
+    tags.has(parent) and is_broader_on(links, parent, tag, threshold) and not weak.has(parent)
   })
     and every other, _ in tags {
       if is_broader_on(links, other, tag, threshold) {
-        choice is some(parent) and count_tagged(links, parent) <= count_tagged(links, other)
+        weak.has(other)
+          or nesting.ancestors(other).has(tag)
+          or (choice is some(parent) and count_tagged(links, parent) <= count_tagged(links, other))
       }
     }
 }
 
 // Arranges the tags that `is_wanted` accepts, given each one's name and its number of links.
 //
-// A tag's parent is the narrowest of the tags that are broader than it, so that django goes inside
-// python and not straight inside programming. A tie goes to the one that shares more links with it,
-// and then to the first by name.
-pub fn infer(links: [Link], threshold: Percent, is_wanted: fn(Str, Size) -> Bool) -> Hierarchy {
+// Unless a hint places it, a tag's parent is the narrowest of the tags that are broader than it, so
+// that django goes inside python and not straight inside programming. A tie goes to the one that
+// shares more links with it, and then to the first by name.
+pub fn infer(
+  links: [Link],
+  threshold: Percent,
+  hinted: Placement,
+  is_wanted: fn(Str, Size) -> Bool,
+) -> Hierarchy {
   claim every tag: Text {
     count = count_tagged(links, tag)
     result.has(tag) == (count > 0 and is_wanted(tag, count))
   }
 
-  claim result.follows(links, threshold)
+  claim result.follows(links, threshold, hinted)
 
   var tagged = positions_by_tag(links)
   tagged.retain((tag, positions) => is_wanted(tag, positions.size))
@@ -72,22 +88,28 @@ pub fn infer(links: [Link], threshold: Percent, is_wanted: fn(Str, Size) -> Bool
     tagged.has(tag) == (count > 0 and is_wanted(tag, count))
   }
 
-  var nodes = Map<Text, Node>()
-  for tag, positions in tagged {
-    invariant every other: Text {
-      nodes.has(other) == (tagged.has(other) and not _rest.has(other))
-    }
+  var link_counts = Map<Text, Size>()
+  for tag, positions in tagged { link_counts[tag] = positions.size }
+  Hierarchy { link_counts, nesting: settle(links, tagged, threshold, hinted) }
+}
 
-    invariant every other, node in nodes {
-      node.link_count == count_tagged(links, other)
-        and is_right_parent(node.parent, other, tagged, links, threshold)
-    }
-
-    parent = choose_parent(tag, links, tagged, threshold)
-    nodes[tag] = Node { link_count: positions.size, parent }
+// Adds the inferred parents to the hinted ones. The most used tags go first, so it's the least used
+// one that gives way where there would be a circle.
+fn settle(
+  links: [Link],
+  tagged: Map<Text, List<Size>>,
+  threshold: Percent,
+  hinted: Placement,
+) -> Forest {
+  var nesting = hinted.nesting
+  turns = tagged.keys().sorted_by(tag => (-tagged[tag].size, tag[..]))
+  for tag in turns {
+    if hinted.places(tag) { continue }
+    parent = choose_parent(tag, links, tagged, threshold, nesting, hinted.weak) else continue
+    nesting.put_inside(tag, parent)
   }
 
-  Hierarchy { nodes }
+  nesting
 }
 
 fn positions_by_tag(links: [Link]) -> Map<Text, List<Size>> {
@@ -161,10 +183,13 @@ fn choose_parent(
   links: [Link],
   tagged: Map<Text, List<Size>>,
   threshold: Percent,
+  nesting: Forest,
+  weak: Set<Text>,
 ) -> Text? {
   proved require tagged.has(tag) and count_tagged(links, tag) > 0
   proved require every other, positions in tagged { lists_tagged(positions, links, other) }
-  claim is_right_parent(result, tag, tagged, links, threshold)
+  claim is_right_parent(result, tag, tagged, links, threshold, nesting, weak)
+  claim if result is some(parent) { parent != tag and not nesting.ancestors(parent).has(tag) }
 
   positions = tagged[tag]
   broader = count_tags(links, positions).filter_map((other, shared) => {
@@ -173,7 +198,8 @@ fn choose_parent(
     (other_count, -shared, other)
   })
 
-  broader.min()?.2
+  broader.sorted()
+    .first_where(((_, _, other)) => not weak.has(other) and not nesting.is_within(other, tag))?.2
 }
 
 // Whether a tag that's on `outer` links is broader than one that's on `inner`, if `shared` links
@@ -182,40 +208,10 @@ fn is_broader(outer: Size, inner: Size, shared: Int, threshold: Percent) -> Bool
   outer > inner and shared * 100 >= inner * threshold
 }
 
-pub fn Hierarchy.has(self, tag: Str) -> Bool { @nodes.has(tag) }
+pub fn Hierarchy.has(self, tag: Str) -> Bool { @link_counts.has(tag) }
 
 pub fn Hierarchy.link_count(self, tag: Str) -> Size {
   require @has(tag)
 
-  @nodes[tag].link_count
-}
-
-// The tags that `tag` is inside, from the broadest down.
-pub spec fn Hierarchy.ancestors(self, tag: Text) -> [Text] {
-  decreases (1 << 56) - (@nodes.get(tag)?.link_count else 0)
-  claim every outer in result {
-    @has(outer) and @has(tag) and @nodes[outer].link_count > @nodes[tag].link_count
-  }
-
-  parent = @nodes.get(tag)?.parent else return []
-  @ancestors(parent) + [parent]
-}
-
-// Returns `tag` and all the tags that it's inside, from the broadest down.
-pub fn Hierarchy.lineage(self, tag: Str) -> List<Text> {
-  require @has(tag)
-  claim result == @ancestors(tag) + [tag]
-
-  var lineage: List<Text> = [tag], current = tag
-  while @nodes[current].parent is some(parent) {
-    invariant @has(current)
-    invariant @ancestors(current) + lineage.reversed() == @ancestors(tag) + [tag]
-    invariant lineage.last() == current
-
-    lineage.push(parent)
-    current = parent
-  }
-
-  lineage.reverse()
-  lineage
+  @link_counts[tag]
 }

@@ -75,6 +75,11 @@ test "a wrong hint is refused by its file and line" with scenarios {
       `line 3: "inside" isn't same, nest, top or weak`,
     ),
     ("same: a, b\nsame: c, b\n", `line 2: "b" is in two same lines`),
+    (
+      "nest: web, js\nnest: javascript, react, web\nsame: javascript, js\n",
+      `line 2: putting "web" inside "react" makes a circle`,
+    ),
+    ("nest: unused, Unused", `line 1: putting "Unused" inside "Unused" makes a circle`),
   )
   with_files(["web,js"], hints, () => expect_refusal(command, "hints.txt: {message}"))
 }
@@ -117,5 +122,66 @@ test "each tag that no link has in any spelling gets one warning" with scenarios
 
         """,
     }
+  })
+}
+
+test "nest and top hints override the counts" with scenarios {
+  tags = ["travel,japan", "japan", "japan,tokyo,travel", "travel,food", "travel"]
+  with_files(tags, "nest: Travel, japan\ntop: food\n", () => {
+    expect run_command("{command} --min-links 1").exit_code == 0
+    expect saved_tree() == """
+      <DL><p>
+          <DT><H3>food</H3>
+          <DL><p>
+              {entry(4, "travel,food")}
+          </DL><p>
+          <DT><H3>japan</H3>
+          <DL><p>
+              {entry(2, "japan")}
+          </DL><p>
+          <DT><H3>travel</H3>
+          <DL><p>
+              <DT><H3>japan</H3>
+              <DL><p>
+                  <DT><H3>tokyo</H3>
+                  <DL><p>
+                      {entry(3, "japan,tokyo,travel")}
+                  </DL><p>
+                  {entry(1, "travel,japan")}
+              </DL><p>
+              {entry(5, "travel")}
+          </DL><p>
+      </DL><p>
+
+      """
+  })
+}
+
+test "a rare tag can hold a common one, within the depth" with scenarios {
+  tags = ["kitchen,recipes,baking,toread", "recipes,baking,toread", "recipes,toread"]
+  with_files(tags, "nest: kitchen, recipes\n", () => {
+    expect run_command("{command} --min-links 1 --depth 2 --ignore toread").exit_code == 0
+    expect read_file("lost.csv") == """
+      tag,folder,address,title
+      baking,kitchen > recipes,https://x.example/1,T1
+      toread,kitchen > recipes,https://x.example/1,T1
+      toread,recipes > baking,https://x.example/2,T2
+      toread,recipes,https://x.example/3,T3
+
+      """
+  })
+}
+
+test "an ignored tag is left out of the middle of a nest" with scenarios {
+  hints = "nest: work, dev, python\nweak: vidoe\nsame: programming, dev\n"
+  with_files(["work,programming,python", "python,dev"], hints, () => {
+    run = run_command("{command} --min-links 1 --ignore dev")
+    expect run.exit_code == 0 and run.stderr.count("vidoe") == 1
+    expect read_file("lost.csv") == """
+      tag,folder,address,title
+      programming,work > python,https://x.example/1,T1
+      programming,python,https://x.example/2,T2
+
+      """
   })
 }

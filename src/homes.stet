@@ -183,7 +183,8 @@ fn find_candidates(
 }
 
 // Returns a path to each of the link's tags, unless it would be too deep. A path leaves out any
-// broader tag that the link doesn't have. So the parent of each path is in the result as well.
+// outer tag that the link doesn't have, or that can't have a folder. So the parent of each path is
+// in the result as well.
 fn possible_homes(link: Link, tags: Hierarchy, max_depth: Positive) -> List<FolderPath> {
   claim every path: FolderPath { result.has(path) == could_go_in(link, path, tags, max_depth) }
   claim result.all_distinct(path => path)
@@ -200,7 +201,7 @@ fn possible_homes(link: Link, tags: Hierarchy, max_depth: Positive) -> List<Fold
     invariant paths.all_distinct(path => path)
 
     if not tags.has(tag) { continue }
-    path = tags.lineage(tag).filter(name => link.tags.has(name))
+    path = tags.nesting.lineage(tag).filter(name => link.tags.has(name) and tags.has(name))
     if path.size <= max_depth { paths.push(path) }
   }
 

@@ -13,6 +13,7 @@ import ./hierarchy { Percent }
 import ./hints { BadHint, Hint }
 import ./html_writer
 import ./links { Bookmark }
+import ./placement { Placement }
 import ./report
 import ./spelling
 import ./synonyms { Synonyms }
@@ -144,6 +145,7 @@ fn organize(bookmarks: [Bookmark], given: [Hint], options: Options) -> List<fili
     min_links: options.min_links,
     threshold: options.threshold,
     ignored_tags: unified.ignored,
+    hinted: Placement(unified.hints),
   }
 
   for tag in unified.unused_tags().keys().sorted() {
@@ -160,6 +162,7 @@ spec fn is_asked_for(rules: filing.Rules, options: Options, unified: spelling.Un
     and rules.min_links == options.min_links
     and rules.threshold == options.threshold
     and rules.ignored_tags == unified.ignored
+    and rules.hinted.is_from(unified.hints)
 }
 
 fn check_outputs(options: Options) {

@@ -30,7 +30,7 @@ proof fn leftovers_under(tags: Hierarchy, collection: [FiledLink], rules: Rules,
         could_go_in(filed.link, [tag], tags, rules.max_depth)
       }
     } by {
-      prove every outer in tags.ancestors(tag) { not filed.link.tags.has(outer) }
+      prove every outer in tags.nesting.ancestors(tag) { not filed.link.tags.has(outer) }
     }
 
     prove count_unsorted(collection, tag, rules)
