@@ -1,3 +1,4 @@
+import ./hints
 import ./samples { bookmarks_tagged }
 
 const loose = Rules { max_depth: 3, min_links: 1, threshold: 80 }
@@ -52,4 +53,14 @@ test "an ignored tag names no folder, and doesn't use up a level" {
   groups = [(3, "toread code"), (3, "toread")]
   expect homes(groups, Rules { ..usual, max_depth: 1 }) == "toread=6"
   expect homes(groups, Rules { ..usual, max_depth: 1, ignored_tags: ["ToRead"] }) == "code=3 =3"
+}
+
+fn with_hints(text: Str, rules: Rules = loose) -> Rules {
+  Rules { ..rules, hinted: Placement(hints.parse(text)) }
+}
+
+test "a weak tag comes after the others, and then the rarest wins, and then the first by name" {
+  rules = with_hints("weak: c, b, a")
+  expect homes([(1, "a music"), (5, "music")], rules) == "music=6"
+  expect homes([(1, "c b a"), (1, "a")], rules) == "b=1 a=1"
 }

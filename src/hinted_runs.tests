@@ -185,3 +185,21 @@ test "an ignored tag is left out of the middle of a nest" with scenarios {
       """
   })
 }
+
+test "a weak tag's folder is a last resort, and is dropped if it's tiny" with scenarios {
+  tags = [
+    "music,funny", "music,funny", "music,video", "music", "music", "funny,cats", "funny", "video",
+  ]
+  with_files(tags, "weak: funny, video\n", () => {
+    expect run_command("{command} --min-links 2").exit_code == 0
+    expect read_file("lost.csv") == """
+      tag,folder,address,title
+      cats,funny,https://x.example/6,T6
+      funny,music,https://x.example/1,T1
+      funny,music,https://x.example/2,T2
+      video,music,https://x.example/3,T3
+      video,Unsorted,https://x.example/8,T8
+
+      """
+  })
+}

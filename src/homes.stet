@@ -14,7 +14,12 @@ fn choose_homes(all_links: [Link], tags: Hierarchy, rules: Rules) -> List<Folder
   }
 
   candidates = find_candidates(all_links, tags, rules.max_depth)
-  fill_folders(best_first(candidates.keys(), tags), candidates, all_links.size, rules.min_links)
+  fill_folders(
+    best_first(candidates.keys(), tags, rules.hinted.weak),
+    candidates,
+    all_links.size,
+    rules.min_links,
+  )
 }
 
 // The folders take turns in order of preference, so each comes before its parent. One that's kept
@@ -209,15 +214,15 @@ fn possible_homes(link: Link, tags: Hierarchy, max_depth: Positive) -> List<Fold
 }
 
 // Sorts possible homes. The deepest keeps the most tags, and among those, the rarest tag says the
-// most about a link.
-fn best_first(paths: [FolderPath], tags: Hierarchy) -> List<FolderPath> {
+// most about a link. A weak tag's folder is at the top, so it comes after all the others.
+fn best_first(paths: [FolderPath], tags: Hierarchy, weak: Set<Text>) -> List<FolderPath> {
   claim is_deepest_first(result)
   claim every path: FolderPath { result.has(path) == paths.has(path) }
 
   ranked = paths.map(path => {
     name = path.last() else panic("a possible home is named for a tag")
-    (-path.size, tags.link_count(name), path)
+    (-path.size, weak.has(name), tags.link_count(name), path)
   })
 
-  ranked.sorted().map(((_, _, path)) => path)
+  ranked.sorted().map(((_, _, _, path)) => path)
 }
