@@ -4,6 +4,7 @@ NOTES.md on the files that it saves, using Python's own readers. The argument is
 to make, which has to be many thousands for the hidden tree to show."""
 import collections
 import csv
+import filecmp
 import html
 import html.parser
 import json
@@ -21,6 +22,12 @@ TOPICS = ["code", "food", "R&D", "<art>", "voyagé", 'say"so"', "a/b"]
 # Some exporters write titles and notes without escaping them.
 MARKUP = ["&lt;/DL&gt;", "<!--", "-->", "<title>", '<a href="https://other.example/">a link</a>',
           '<a href="', "</a>", "<dl>", "</dl>", "<script>"]
+
+# These go against the hidden tree: a topic is put inside one of its own rarer tags, for one.
+SAME = {"food": "Cuisine", "a/b": "Cuisine"}
+PARENTS = {"code": "code.1", "code.1.0": "code", "cuisine": "food.0.0", "r&d.0.0": "r&d"}
+TOP = ["<art>.0", "voyagé.1.0"]
+WEAK = ["toread", "voyagé.2"]
 
 
 def make_tags(rng):
@@ -70,6 +77,15 @@ def write_json(name, bookmarks):
         json.dump(posts, file)
 
 
+def hint_lines():
+    return [
+        f"same: Cuisine, {', '.join(SAME)}\n",
+        *(f"nest: {parent}, {tag}\n" for tag, parent in PARENTS.items()),
+        f"top: {', '.join(TOP)}\n",
+        f"weak: {', '.join(WEAK)}\n",
+    ]
+
+
 class Importer(html.parser.HTMLParser):
     def __init__(self):
         super().__init__()
@@ -102,7 +118,15 @@ def convert(*arguments):
     print(f"converted in {time.monotonic() - started:.1f} s")
 
 
+def read_outputs(name):
+    importer = Importer()
+    with open(f"{name}.html", encoding="utf-8") as out, open(f"{name}.csv", encoding="utf-8") as lost:
+        importer.feed(out.read())
+        return importer.links, list(csv.DictReader(lost))
+
+
 def check_rules(bookmarks, links, rows):
+    """Returns each folder's size."""
     copies = collections.defaultdict(list)
     for saved in bookmarks:
         copies[saved.page].append(saved)
@@ -126,25 +150,51 @@ def check_rules(bookmarks, links, rows):
     assert sorted(reported) == sorted(lost)
     assert min(sizes.values()) >= 3
 
-    # Leaving everything unsorted would keep those rules, so the hidden tree has to be found too.
-    for topic in TOPICS:
-        assert (topic, f"{topic}.0", f"{topic}.0.0") in sizes, topic
+    return sizes
+
+
+def check_hints(bookmarks):
+    for name, lines in [("hinted", hint_lines()), ("reversed", hint_lines()[::-1])]:
+        with open("hints.txt", "w", encoding="utf-8") as file:
+            file.writelines(lines)
+        convert("export.html", "export.json", "-o", f"{name}.html", "-r", f"{name}.csv",
+                "--hints", "hints.txt")
+    for kind in ["html", "csv"]:
+        assert filecmp.cmp(f"hinted.{kind}", f"reversed.{kind}", shallow=False), kind
+
+    renamed = [
+        saved._replace(tags=[SAME.get(tag.lower(), tag) for tag in saved.tags]) for saved in bookmarks
+    ]
+    links, rows = read_outputs("hinted")
+    sizes = check_rules(renamed, links, rows)
+    assert {*PARENTS, *TOP, "toread"} <= {path[-1].lower() for path in sizes}
+
+    lost = {(row["address"], row["tag"].lower()) for row in rows}
+    for link in links:
+        path = [name.lower() for name in link.path]
+        assert not set(path[1:]) & {*TOP, *WEAK} and not set(path[:-1]) & set(WEAK), link
+        for depth, tag in enumerate(path):
+            parent = PARENTS.get(tag)
+            if parent in path or (link.address, parent) in lost:
+                assert depth > 0 and path[depth - 1] == parent, link
 
 
 def main():
     bookmarks = list(make_collection(int(sys.argv[1]) if sys.argv[1:] else 100_000))
     write_html("export.html", bookmarks[::2])
     write_json("export.json", bookmarks[1::2])
-    convert("export.html", "export.json", "--out", "out.html", "--report", "lost.csv")
+    convert("export.html", "export.json", "--out", "out.html", "--report", "out.csv")
+    sizes = check_rules(bookmarks, *read_outputs("out"))
 
-    importer = Importer()
-    with open("out.html", encoding="utf-8") as out, open("lost.csv", encoding="utf-8") as lost:
-        importer.feed(out.read())
-        check_rules(bookmarks, importer.links, list(csv.DictReader(lost)))
+    # Leaving everything unsorted would keep those rules, so the hidden tree has to be found too.
+    for topic in TOPICS:
+        assert (topic, f"{topic}.0", f"{topic}.0.0") in sizes, topic
 
     convert("out.html", "--out", "again.html", "--report", "again.csv")
     with open("out.html", "rb") as first, open("again.html", "rb") as second:
         assert first.read() == second.read(), "converting the output changed it"
+
+    check_hints(bookmarks)
 
 
 main()
