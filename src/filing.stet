@@ -2,7 +2,7 @@
 part homes, proofs/filing
 
 import unicode
-import ./hierarchy { Hierarchy, Percent }
+import ./hierarchy { Hierarchy, Percent, nests_in_more_used }
 import ./links { Bookmark, Link }
 import ./placement { Placement }
 
@@ -50,8 +50,11 @@ pub fn organize(bookmarks: [Bookmark], rules: Rules) -> List<FiledLink> {
   // No folder is too deep or tiny, and no links are kept out of a folder that they could fill.
   claim is_well_filed(result, rules)
 
-  // Links aren't dumped in the unsorted folder: too few of them to fill a folder share a main tag.
-  claim every tag: Text { count_unsorted(result, tag, rules) < rules.min_links }
+  claim every filed in result {
+    obeys_hints(filed.link, filed.folder, links_of(result), rules)
+  }
+
+  claim has_few_unsorted(result, rules)
 
   file_all(links.merge(bookmarks), rules)
 }
@@ -60,7 +63,11 @@ fn file_all(all_links: [Link], rules: Rules) -> List<FiledLink> {
   claim result.size == all_links.size
     and every i, filed in result { identical(filed.link, all_links[i]) }
   claim is_well_filed(result, rules)
-  claim every tag: Text { count_unsorted(result, tag, rules) < rules.min_links }
+  claim every filed in result {
+    obeys_hints(filed.link, filed.folder, links_of(result), rules)
+  }
+
+  claim has_few_unsorted(result, rules)
 
   tags = hierarchy.infer(
     all_links,
@@ -80,13 +87,21 @@ fn file_all(all_links: [Link], rules: Rules) -> List<FiledLink> {
   prove has_fair_sizes(collection, rules)
   prove is_hierarchy_of(tags, all_links, rules)
   prove every path: FolderPath {
-    count_held_back(collection, path, tags, rules.max_depth) < rules.min_links
+    count_held_back(collection, path, tags, rules) < rules.min_links
   } by {
-    held_back_by_position(collection, all_links, homes, path, tags, rules.max_depth)
+    held_back_by_position(collection, all_links, homes, path, tags, rules)
   }
 
   prove follows_hierarchy(collection, tags, rules)
-  prove every tag: Text { count_unsorted(collection, tag, rules) < rules.min_links } by {
+  prove every filed in collection { obeys_hints(filed.link, filed.folder, all_links, rules) } by {
+    possible_home_obeys(filed.link, filed.folder, tags, all_links, rules)
+  }
+
+  prove every tag: Text {
+    if nests_in_more_used(rules.hinted.nesting, all_links) {
+      count_unsorted(collection, tag, rules) < rules.min_links
+    }
+  } by {
     leftovers_under(tags, collection, rules, tag)
   }
 
@@ -119,20 +134,36 @@ pub spec fn count_under(collection: [FiledLink], folder: [Text]) -> Int {
 
 // The hierarchy has each tag that's used enough and isn't ignored, in its right place.
 spec fn is_hierarchy_of(tags: Hierarchy, all_links: [Link], rules: Rules) -> Bool {
-  tags.follows(all_links, rules.threshold, rules.hinted) and every tag: Text {
-    tags.has(tag)
-      == (hierarchy.count_tagged(all_links, tag) >= rules.min_links and not rules.ignores(tag))
+  tags.follows(all_links, rules.threshold, rules.hinted)
+    and every tag: Text { tags.has(tag) == can_have_folder(tag, all_links, rules) }
+}
+
+spec fn can_have_folder(tag: Text, all_links: [Link], rules: Rules) -> Bool {
+  hierarchy.count_tagged(all_links, tag) >= rules.min_links and not rules.ignores(tag)
+}
+
+// A top tag starts its path, and a weak one is the whole of it. A nested tag comes just after its
+// hinted parent, if the link has that and it can have a folder.
+spec fn obeys_hints(link: Link, path: [Text], all_links: [Link], rules: Rules) -> Bool {
+  every i, tag in path {
+    (if rules.hinted.top.has(tag) { i == 0 })
+      and (if rules.hinted.weak.has(tag) { path.size == 1 })
+      and if rules.hinted.nesting.parent(tag) is some(parent) {
+        if link.tags.has(parent) and can_have_folder(parent, all_links, rules) {
+          i > 0 and path[i - 1] == parent
+        }
+      }
   }
 }
 
-// Each link is in a folder that it could go in, or is unsorted. The links that could share a deeper
+// Each link is in a folder that it could go in, or is unsorted. The links that could share a better
 // folder than the ones they're in are too few to fill it.
 spec fn follows_hierarchy(collection: [FiledLink], tags: Hierarchy, rules: Rules) -> Bool {
   (every filed in collection {
     filed.folder.is_empty() or could_go_in(filed.link, filed.folder, tags, rules.max_depth)
   })
     and every path: FolderPath {
-      count_held_back(collection, path, tags, rules.max_depth) < rules.min_links
+      count_held_back(collection, path, tags, rules) < rules.min_links
     }
 }
 
@@ -155,11 +186,26 @@ spec fn count_held_back(
   collection: [FiledLink],
   path: FolderPath,
   tags: Hierarchy,
-  max_depth: Int,
+  rules: Rules,
 ) -> Int {
   collection.count(
-    filed => could_go_in(filed.link, path, tags, max_depth) and filed.folder.size < path.size
+    filed => could_go_in(filed.link, path, tags, rules.max_depth)
+      and merit(filed.folder, rules) < merit(path, rules)
   )
+}
+
+// A deeper folder is a better home, and a weak tag's is only better than the unsorted one.
+spec fn merit(path: FolderPath, rules: Rules) -> Int {
+  tag = path.last() else return 0
+  2 * path.size - Int(rules.hinted.weak.has(tag))
+}
+
+// Links aren't dumped in the unsorted folder: too few of them to fill a folder share a main tag. A
+// hint that nests a tag in a rarer one can split its links among folders that are all tiny.
+spec fn has_few_unsorted(collection: [FiledLink], rules: Rules) -> Bool {
+  if nests_in_more_used(rules.hinted.nesting, links_of(collection)) {
+    every tag: Text { count_unsorted(collection, tag, rules) < rules.min_links }
+  }
 }
 
 // How many unsorted links have `tag` as their most used tag, leaving ignored tags aside.

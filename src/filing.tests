@@ -64,3 +64,8 @@ test "a weak tag comes after the others, and then the rarest wins, and then the 
   expect homes([(1, "a music"), (5, "music")], rules) == "music=6"
   expect homes([(1, "c b a"), (1, "a")], rules) == "b=1 a=1"
 }
+
+test "nesting a tag in a rarer one can split it into folders that are all tiny" {
+  groups = [(2, "recipes kitchen"), (2, "recipes"), (1, "kitchen bowls"), (2, "bowls")]
+  expect homes(groups, with_hints("nest: kitchen, recipes", usual)) == "=4 bowls=3"
+}

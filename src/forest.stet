@@ -36,7 +36,13 @@ pub fn Forest.is_within(self, tag: Str, outer: Str) -> Bool {
   claim result == (tag == outer or @ancestors(tag).has(outer))
 
   var current = tag
-  while current != outer { current = @parents.get(current) else return false }
+  while current != outer {
+    invariant (current == outer or @ancestors(current).has(outer))
+      == (tag == outer or @ancestors(tag).has(outer))
+
+    current = @parents.get(current) else return false
+  }
+
   true
 }
 

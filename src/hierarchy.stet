@@ -20,6 +20,15 @@ spec fn is_broader_on(links: [Link], outer: Str, inner: Str, threshold: Int) -> 
     and 100 * count_shared(links, inner, outer) >= threshold * count_tagged(links, inner)
 }
 
+// Whether each parent is on more links than its child, as an inferred one is.
+pub spec fn nests_in_more_used(nesting: Forest, links: [Link]) -> Bool {
+  every tag: Text {
+    if nesting.parent(tag) is some(parent) {
+      count_tagged(links, parent) > count_tagged(links, tag)
+    }
+  }
+}
+
 // Whether each tag is where a hint puts it, or else inside the narrowest one that can hold it, or
 // else at the top.
 pub spec fn Hierarchy.follows(self, links: [Link], threshold: Int, hinted: Placement) -> Bool {
@@ -101,9 +110,40 @@ fn settle(
   threshold: Percent,
   hinted: Placement,
 ) -> Forest {
+  proved require every tag, positions in tagged {
+    positions.size > 0 and lists_tagged(positions, links, tag)
+  }
+
+  claim every tag: Text {
+    if tagged.has(tag) and not hinted.places(tag) {
+      is_right_parent(result.parent(tag), tag, tagged, links, threshold, result, hinted.weak)
+    } else {
+      result.parent(tag) == hinted.nesting.parent(tag)
+    }
+  }
+
   var nesting = hinted.nesting
   turns = tagged.keys().sorted_by(tag => (-tagged[tag].size, tag[..]))
-  for tag in turns {
+  prove turns.all_distinct(tag => tag)
+  prove every tag: Text { turns.has(tag) == tagged.has(tag) }
+  for turn, tag in turns {
+    invariant every other: Text {
+      if turns[..turn].has(other) and not hinted.places(other) {
+        is_right_parent(
+          nesting.parent(other),
+          other,
+          tagged,
+          links,
+          threshold,
+          nesting,
+          hinted.weak,
+        )
+      } else {
+        nesting.parent(other) == hinted.nesting.parent(other)
+      }
+    }
+
+    prove not turns[..turn].has(tag)
     if hinted.places(tag) { continue }
     parent = choose_parent(tag, links, tagged, threshold, nesting, hinted.weak) else continue
     nesting.put_inside(tag, parent)
@@ -195,11 +235,36 @@ fn choose_parent(
   broader = count_tags(links, positions).filter_map((other, shared) => {
     other_count = (try tagged.get(other)).size
     if not is_broader(other_count, positions.size, shared, threshold) { return none }
+    if weak.has(other) { return none }
     (other_count, -shared, other)
   })
 
-  broader.sorted()
-    .first_where(((_, _, other)) => not weak.has(other) and not nesting.is_within(other, tag))?.2
+  prove every other, _ in tagged {
+    if is_broader_on(links, other, tag, threshold) and not weak.has(other) {
+      any entry in broader { entry.2 == other }
+    }
+  }
+
+  // Looking for a circle climbs the tree, so it's only done until a parent is found.
+  ranked = broader.sorted()
+  prove every entry in ranked {
+    tagged.has(entry.2)
+      and is_broader_on(links, entry.2, tag, threshold)
+      and not weak.has(entry.2)
+      and entry.0 == count_tagged(links, entry.2)
+  }
+
+  prove every other, _ in tagged {
+    if is_broader_on(links, other, tag, threshold) and not weak.has(other) {
+      any entry in ranked { entry.2 == other }
+    }
+  }
+
+  prove every j in 0..ranked.size {
+    every i in 0..=j { ranked[i].0 <= ranked[j].0 }
+  }
+
+  ranked.first_where(((_, _, other)) => not nesting.is_within(other, tag))?.2
 }
 
 // Whether a tag that's on `outer` links is broader than one that's on `inner`, if `shared` links

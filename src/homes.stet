@@ -10,16 +10,11 @@ fn choose_homes(all_links: [Link], tags: Hierarchy, rules: Rules) -> List<Folder
 
   claim every path: FolderPath {
     positions = positions_for(all_links, all_links.size, path, tags, rules.max_depth)
-    count_above(positions, result, path) < rules.min_links
+    count_worse_off(positions, result, path, rules) < rules.min_links
   }
 
   candidates = find_candidates(all_links, tags, rules.max_depth)
-  fill_folders(
-    best_first(candidates.keys(), tags, rules.hinted.weak),
-    candidates,
-    all_links.size,
-    rules.min_links,
-  )
+  fill_folders(best_first(candidates.keys(), tags, rules), candidates, all_links.size, rules)
 }
 
 // The folders take turns in order of preference, so each comes before its parent. One that's kept
@@ -29,20 +24,22 @@ fn fill_folders(
   turns: [FolderPath],
   candidates: Map<FolderPath, List<Size>>,
   link_count: Size,
-  min_links: Positive,
+  rules: Rules,
 ) -> List<FolderPath> {
-  proved require is_deepest_first(turns)
+  proved require is_best_first(turns, rules)
     and every path in turns { path.size > 0 and candidates.has(path) }
   proved require every _, positions in candidates {
     positions.all_distinct(i => i) and every i in positions { i < link_count }
   }
 
-  claim result.size == link_count and has_no_tiny_folder(result, min_links)
+  claim result.size == link_count and has_no_tiny_folder(result, rules.min_links)
   claim every i, home in result {
     home.is_empty() or (candidates.has(home) and candidates[home].has(i))
   }
 
-  claim every path in turns { count_above(candidates[path], result, path) < min_links }
+  claim every path in turns {
+    count_worse_off(candidates[path], result, path, rules) < rules.min_links
+  }
 
   var kept = Set<FolderPath>(), homes = List.filled(link_count, FolderPath())
   for turn, path in turns {
@@ -52,29 +49,29 @@ fn fill_folders(
     }
 
     invariant every home in homes {
-      home.is_empty() or (turn > 0 and home.size >= turns[turn - 1].size)
+      home.is_empty() or (turn > 0 and merit(home, rules) >= merit(turns[turn - 1], rules))
     }
 
     invariant every earlier in turns[..turn] {
-      count_above(candidates[earlier], homes, earlier) < min_links
+      count_worse_off(candidates[earlier], homes, earlier, rules) < rules.min_links
     }
 
-    invariant every folder in kept { homes_under(homes, folder) >= min_links }
+    invariant every folder in kept { homes_under(homes, folder) >= rules.min_links }
     invariant every folder in kept { has_lineage(kept, folder) }
     invariant every home in homes { has_lineage(kept, home) }
 
     waiting = candidates[path].filter(position => homes[position].is_empty())
-    prove every home in homes { home.is_empty() or home.size >= path.size }
-    prove count_above(candidates[path], homes, path) == waiting.size
-    if waiting.size < min_links and not kept.has(path) { continue }
+    prove every home in homes { home.is_empty() or merit(home, rules) >= merit(path, rules) }
+    prove count_worse_off(candidates[path], homes, path, rules) == waiting.size
+    if waiting.size < rules.min_links and not kept.has(path) { continue }
     spec before = homes
     move_in(edit homes, waiting, path)
-    prove count_above(candidates[path], homes, path) == 0
+    prove count_worse_off(candidates[path], homes, path, rules) == 0
     prove every earlier in turns[..turn] {
-      count_above(candidates[earlier], homes, earlier)
-        <= count_above(candidates[earlier], before, earlier)
+      count_worse_off(candidates[earlier], homes, earlier, rules)
+        <= count_worse_off(candidates[earlier], before, earlier, rules)
     } by {
-      deeper_is_not_above(candidates[earlier], before, homes, earlier)
+      better_is_not_worse_off(candidates[earlier], before, homes, earlier, rules)
     }
 
     keep(edit kept, path)
@@ -89,13 +86,18 @@ spec fn has_no_tiny_folder(homes: [FolderPath], min_links: Int) -> Bool {
   }
 }
 
-spec fn is_deepest_first(paths: [FolderPath]) -> Bool {
-  every i in 1..paths.size { paths[i - 1].size >= paths[i].size }
+spec fn is_best_first(paths: [FolderPath], rules: Rules) -> Bool {
+  every i in 1..paths.size { merit(paths[i - 1], rules) >= merit(paths[i], rules) }
 }
 
-// How many of the links at `positions` have a home that's less deep than `path`.
-spec fn count_above(positions: [Int], homes: [FolderPath], path: FolderPath) -> Int {
-  positions.count(i => homes.get(i) is some(home) and home.size < path.size)
+// How many of the links at `positions` have a home that's worse than `path`.
+spec fn count_worse_off(
+  positions: [Int],
+  homes: [FolderPath],
+  path: FolderPath,
+  rules: Rules,
+) -> Int {
+  positions.count(i => homes.get(i) is some(home) and merit(home, rules) < merit(path, rules))
 }
 
 spec fn homes_under(homes: [FolderPath], folder: [Text]) -> Int {
@@ -215,13 +217,13 @@ fn possible_homes(link: Link, tags: Hierarchy, max_depth: Positive) -> List<Fold
 
 // Sorts possible homes. The deepest keeps the most tags, and among those, the rarest tag says the
 // most about a link. A weak tag's folder is at the top, so it comes after all the others.
-fn best_first(paths: [FolderPath], tags: Hierarchy, weak: Set<Text>) -> List<FolderPath> {
-  claim is_deepest_first(result)
+fn best_first(paths: [FolderPath], tags: Hierarchy, rules: Rules) -> List<FolderPath> {
+  claim is_best_first(result, rules)
   claim every path: FolderPath { result.has(path) == paths.has(path) }
 
   ranked = paths.map(path => {
     name = path.last() else panic("a possible home is named for a tag")
-    (-path.size, weak.has(name), tags.link_count(name), path)
+    (-path.size, rules.hinted.weak.has(name), tags.link_count(name), path)
   })
 
   ranked.sorted().map(((_, _, _, path)) => path)

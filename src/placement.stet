@@ -26,7 +26,16 @@ pub fn Placement.new(given: [Hint]) -> Placement {
     weak: marked(given, :weak),
   }
 
-  for hint in given {
+  spec start = placement
+  for done, hint in given {
+    invariant identical(placement.top, start.top) and identical(placement.weak, start.weak)
+    invariant every tag: Text {
+      every parent: Text {
+        (placement.nesting.parent(tag) == parent)
+          == any earlier in given[..done] { nests(earlier, tag, parent) }
+      }
+    }
+
     if hint.kind is :nest { placement.nest(hint) }
   }
 
@@ -72,7 +81,26 @@ fn marked(given: [Hint], kind: Kind) -> Set<Text> {
 }
 
 fn Placement.nest(edit self, hint: Hint) {
+  proved require hint.kind is :nest
+  claim identical(@top, old @top) and identical(@weak, old @weak)
+  claim if succeeds {
+    every tag: Text {
+      every parent: Text {
+        (@nesting.parent(tag) == parent)
+          == ((old @nesting).parent(tag) == parent or nests(hint, tag, parent))
+      }
+    }
+  }
+
   for i in 1..hint.tags.size {
+    invariant every inner: Text {
+      every outer: Text {
+        (@nesting.parent(inner) == outer)
+          == ((old @nesting).parent(inner) == outer
+            or any j in 1..i { hint.tags[j - 1] == outer and hint.tags[j] == inner })
+      }
+    }
+
     (parent, tag) = (hint.tags[i - 1], hint.tags[i])
     if @nesting.parent(tag) == parent { continue }
     if @clash(tag, parent) is some(message) { fail hint.refusal(message) }

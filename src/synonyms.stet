@@ -10,13 +10,37 @@ pub fn Synonyms.new(given: [Hint]) -> Synonyms {
   claim if succeeds { result.is_from(given) }
 
   var names = Map<Text, Text>()
-  for hint in given {
+  for done, hint in given {
+    invariant every _, name in names { names.get(unicode.name_key(name)) == name }
+    invariant every key: Text {
+      every name: Text {
+        (names.get(key) == name) == is_named(given[..done], key, name)
+      }
+    }
+
     if hint.kind is not :same { continue }
     if hint.tags.first_where(tag => names.has(unicode.name_key(tag))) is some(repeated) {
       fail hint.refusal("\"{repeated}\" is in two same lines")
     }
 
-    for tag in hint.tags { names[unicode.name_key(tag)] = hint.tags[0] }
+    spec before = names
+    for i, tag in hint.tags {
+      invariant every key: Text {
+        if any named in hint.tags[..i] { unicode.name_key(named) == key } {
+          names.get(key) == hint.tags.first()
+        } else {
+          names.get(key) == before.get(key)
+        }
+      }
+
+      names[unicode.name_key(tag)] = hint.tags[0]
+    }
+
+    prove every key: Text {
+      every name: Text {
+        (names.get(key) == name) == (before.get(key) == name or gives_name(hint, key, name))
+      }
+    }
   }
 
   Synonyms { names }
@@ -25,10 +49,12 @@ pub fn Synonyms.new(given: [Hint]) -> Synonyms {
 // Whether each spelling in a `same` hint is named as its first is, and no other has a name.
 pub spec fn Synonyms.is_from(self, given: [Hint]) -> Bool {
   every key: Text {
-    every name: Text {
-      (@names.get(key) == name) == any hint in given { gives_name(hint, key, name) }
-    }
+    every name: Text { (@names.get(key) == name) == is_named(given, key, name) }
   }
+}
+
+spec fn is_named(given: [Hint], key: Text, name: Text) -> Bool {
+  any hint in given { gives_name(hint, key, name) }
 }
 
 spec fn gives_name(hint: Hint, key: Text, name: Text) -> Bool {
@@ -48,4 +74,11 @@ pub fn Synonyms.name(self, tag: Str) -> Text? {
 pub fn Synonyms.key(self, tag: Str) -> Text {
   key = unicode.name_key(tag)
   if @names.get(key) is some(name) { unicode.name_key(name) } else { key }
+}
+
+// Two spellings are one tag just if they are without hints, or if the hints give both one name.
+pub proof fn keys_follow_names(same: Synonyms, first: Text, second: Text) {
+  claim (same.key(first) == same.key(second))
+    == (unicode.name_key(first) == unicode.name_key(second)
+      or (same.name(first) is some(name) and same.name(second) == name))
 }
