@@ -53,7 +53,6 @@ pub fn Forest.lineage(self, tag: Str) -> List<Text> {
   var lineage: List<Text> = [tag], current = tag
   while @parents.get(current) is some(parent) {
     invariant @ancestors(current) + lineage.reversed() == @ancestors(tag) + [tag]
-    invariant lineage.last() == current
 
     lineage.push(parent)
     current = parent

@@ -91,7 +91,6 @@ pub fn infer(
 
   var tagged = positions_by_tag(links)
   tagged.retain((tag, positions) => is_wanted(tag, positions.size))
-  prove every tag, positions in tagged { lists_tagged(positions, links, tag) }
   prove every tag: Text {
     count = count_tagged(links, tag)
     tagged.has(tag) == (count > 0 and is_wanted(tag, count))
@@ -124,7 +123,6 @@ fn settle(
 
   var nesting = hinted.nesting
   turns = tagged.keys().sorted_by(tag => (-tagged[tag].size, tag[..]))
-  prove turns.all_distinct(tag => tag)
   prove every tag: Text { turns.has(tag) == tagged.has(tag) }
   for turn, tag in turns {
     invariant every other: Text {

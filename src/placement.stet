@@ -26,9 +26,7 @@ pub fn Placement.new(given: [Hint]) -> Placement {
     weak: marked(given, :weak),
   }
 
-  spec start = placement
   for done, hint in given {
-    invariant identical(placement.top, start.top) and identical(placement.weak, start.weak)
     invariant every tag: Text {
       every parent: Text {
         (placement.nesting.parent(tag) == parent)

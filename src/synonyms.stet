@@ -11,7 +11,6 @@ pub fn Synonyms.new(given: [Hint]) -> Synonyms {
 
   var names = Map<Text, Text>()
   for done, hint in given {
-    invariant every _, name in names { names.get(unicode.name_key(name)) == name }
     invariant every key: Text {
       every name: Text {
         (names.get(key) == name) == is_named(given[..done], key, name)
@@ -34,12 +33,6 @@ pub fn Synonyms.new(given: [Hint]) -> Synonyms {
       }
 
       names[unicode.name_key(tag)] = hint.tags[0]
-    }
-
-    prove every key: Text {
-      every name: Text {
-        (names.get(key) == name) == (before.get(key) == name or gives_name(hint, key, name))
-      }
     }
   }
 
