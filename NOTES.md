@@ -20,7 +20,7 @@ None.
 - A tiny folder's link goes to the folder of another of its tags, and not to the parent, if that's
   deeper than the parent, or as deep and for a rarer tag that isn't weak.
 - A link that has `python` but not `programming`, which `python` belongs in, goes in a `python` folder
-  at the top, if enough links are like it. So one tag can name several folders, even a nested one.
+  at the top, if enough links are like it. So one tag can name several folders, even with a `nest` hint.
 - A tie between parents goes to the one that shares more links. Any tie that's left, between parents
   or homes, goes to the first in byte order, so the order of the input doesn't change the tree.
 - `Python` and `python` are one tag. Accents count, and runs of spaces don't. A tag is shown in its

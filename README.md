@@ -31,40 +31,107 @@ bookmarking services write, or Pinboard's JSON.
 | `--min-links N` | 3 | The fewest links that a folder may hold, counting its subfolders |
 | `--threshold PERCENT` | 80 | How many of a tag's links need a broader tag for it to be nested |
 | `--ignore TAG` | | Make no folder for this tag, such as `toread`. It's still reported. Can be repeated |
+| `--hints FILE` | | Correct the tree, as shown below |
 
-It exits with 1 if an export is damaged, 2 for a wrong option or a file that can't be read, and 3 if
-an output can't be saved. 100,000 bookmarks take a second or two, and a million take 10 to 15 seconds
-and nearly 2 GB.
+It exits with 1 if an export is damaged, 2 for a wrong option or hint or a file that can't be read,
+and 3 if an output can't be saved. 100,000 bookmarks take a second or two, and a million take 10 to
+15 seconds and nearly 2 GB.
 
 ## How it chooses
 
 1. Repeated addresses become one link, with the earliest date and all the tags.
 2. One tag is *broader* than another if it's on more links, including at least 80% of the other's.
-   Each tag goes inside the narrowest tag that's broader than it.
+   Each tag goes inside the narrowest tag that's broader than it, unless hints say otherwise.
 3. A link can go in the folder of any of its tags, on a path that leaves out the broader tags that it
    doesn't have. It takes the deepest within the limit, and among those, the one for the rarest tag.
 4. A tiny folder is dropped, and its links take their next choice. That's the parent, unless another
    of their tags has a better folder. A link with no choice left goes in `Unsorted`.
 
+## Correcting the tree
+
+Here `js` and `javascript` are apart, `python` has missed `programming`, and `funny` has taken two
+links from their subject:
+
+    $ out/tagfolders examples/muddled.html -o bookmarks.html -r lost-tags.csv --min-links 2
+    music (3)
+      funny (2)
+    programming (4)
+      javascript (2)
+      js (2)
+    python (4)
+    Filed 11 links, after merging 0 repeats.
+    The report lists 1 lost tag, on 2 links.
+
+Write the corrections in a UTF-8 file, and run it again:
+
+    $ cat examples/hints.txt
+    # My corrections
+    same: JavaScript, js
+    nest: programming, python
+    weak: funny
+
+    $ out/tagfolders examples/muddled.html -o bookmarks.html -r lost-tags.csv --min-links 2 \
+        --hints examples/hints.txt
+    music (3)
+    programming (6)
+      JavaScript (4)
+      python (2)
+    python (2)
+    Filed 11 links, after merging 0 repeats.
+    The report lists 1 lost tag, on 2 links.
+
+    $ cat lost-tags.csv
+    tag,folder,address,title
+    funny,music,https://music.example/kazoo,Bach on a kazoo
+    funny,music,https://music.example/lyrics,Misheard lyrics
+
+Now import bookmarks.html. Two links are still in a `python` folder at the top, because they never
+had `programming`, and no hint puts a link under a tag that it lacks.
+
+| Hint | Meaning |
+|-|-|
+| `same: a, b, c` | These are spellings of one tag, which is shown as `a`. Other hints and `--ignore` can use any of them |
+| `nest: a, b, c` | `b` is directly inside `a`, and `c` inside `b`, whatever the counts. This doesn't place `a` |
+| `top: a, b` | Each is inside no other tag |
+| `weak: a, b` | Each is inside nothing and holds no other tag. Its folder is a link's last choice, the rarest first |
+
+`--depth` and `--min-links` still apply. A tag that can't have a folder is left out of paths, so
+`nest: a, b, c` with `--ignore b` gives `a > c`. Tags that no hint places are inferred from most used
+to least, and each passes over any broader tag that's already inside it.
+
+A tag in a hint or `--ignore` that no link has gets a warning. A line that isn't a hint stops the
+run, with its number, and nothing is saved. So does a spelling in two `same` lines, a tag with two
+parents or with a parent and `top`, a circle, or a weak tag in a `nest`.
+
 ## What's proved, and what's tested
 
-The proofs start at the bookmarks that the readers return, and hold for any of those and any options.
-They're about runs that finish, so they don't rule out a crash or running out of memory.
+The proofs start at the bookmarks and hints that the readers return, and hold for any of those and
+any options. They're about runs that finish, so they don't rule out a crash or running out of memory.
 
 **Merging**
 - Each distinct address is filed exactly once, and none is made up.
 - A link has the earliest date of its bookmarks, all of their tags, and no others. Giving a tag one
   spelling doesn't turn it into another tag, and no tag is left with two.
 
+**Hints, if they're accepted**
+- The spellings in a `same` line all become its first, in the bookmarks, the other hints and
+  `--ignore`. Hints join no other tags.
+- Whatever the order of the lines, wherever a nested tag is in a link's path, its hinted parent comes
+  just before it, if the link has that parent and it can have a folder.
+- A `top` or weak tag's folder is at the top, and a weak tag's has no folder inside it.
+
 **Filing**
 - Any tag that's on at least `--min-links` links and isn't ignored can have a folder, and no other
-  can. Each goes inside the narrowest of those that's broader than it, or at the top if none is.
+  can. Unless a hint places it, each goes inside the narrowest of those that's broader than it, or at
+  the top if none is. It passes over weak tags, may pass over those that end up inside it, and passes
+  over no others. No tag is inside itself.
 - A link's folders are all named for its own tags, follow that nesting, and are no deeper than the
   limit.
 - No folder but the unsorted one is tiny, counting its subfolders.
 - Links aren't held back. Those that could go in a folder, but sit higher up or are unsorted, are too
-  few to fill it. So fewer than `--min-links` unsorted links have the same most used tag, leaving
-  ignored tags aside.
+  few to fill it. If its tag isn't weak, that also counts those in a weak tag's folder.
+- Fewer than `--min-links` unsorted links have the same most used tag, leaving ignored tags aside, so
+  long as each `nest` puts a tag inside a more used one.
 
 **The two files**
 - The tree holds each link once, in the folder that it was given, and has no empty folder. The
@@ -74,8 +141,9 @@ They're about runs that finish, so they don't rule out a crash or running out of
 - The report has one row for each tag that's missing from a link's path, made from that link's
   folder, address and title, and no other rows but the header.
 - A run that succeeds has saved both files, and made them from the bookmarks of all the exports, by
-  the options that it was given. If reading an export or saving a file fails, it doesn't exit with 0.
-- Nothing is saved to a file until it has passed a comparison with every export.
+  the options and hints that it was given. If reading an export or the hints, or saving a file, fails,
+  it doesn't exit with 0.
+- Nothing is saved to a file until it has passed a comparison with every export and the hints file.
 
 **Only tested**
 - Reading the exports, and noticing that one is damaged or in another format. Generated exports in
@@ -84,8 +152,11 @@ They're about runs that finish, so they don't rule out a crash or running out of
   been tried. NOTES.md has the cases that can't be told apart.
 - Deciding which addresses are the same, tidying the spaces in a tag, and which title, notes and
   spellings a merged link keeps.
-- Ties between parents, and the choice between equally deep folders. The whole filing is compared
-  with a slow model.
+- Reading the lines of a hints file, which hints are refused and at what line, and printing the
+  warnings.
+- Ties between parents, which tag gives way to avoid a circle, and the choice between equally deep
+  folders or between weak ones. The whole filing is compared with a slow model, with and without
+  hints.
 - The order of folders, links and rows, and the outline and totals that are printed.
 - Turning a row into CSV, and that an importer understands the format. Both files are read back on
   generated input, but the bookmark file hasn't been tried in a real browser.
@@ -93,4 +164,4 @@ They're about runs that finish, so they don't rule out a crash or running out of
   each file to the disk, whole or not at all.
 
 test/rules.py, which needs Python 3, checks the rules again with Python's own readers, on the files
-that the built program saves for 100,000 bookmarks.
+that the built program saves for 100,000 bookmarks, with and without hints.

@@ -1,5 +1,4 @@
 # My corrections
-same: Code, programming, coding
-nest: coding, python, django
-top: bread
-weak: toread, vidoe
+same: JavaScript, js
+nest: programming, python
+weak: funny

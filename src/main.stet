@@ -1,4 +1,4 @@
-// tagfolders EXPORT... --out FILE --report FILE
+// tagfolders EXPORT... --out FILE --report FILE [--hints FILE]
 //
 // Reads the exports, and saves a bookmark file that has folders, and a report of the lost tags.
 import cli
