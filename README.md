@@ -49,8 +49,8 @@ and 3 if an output can't be saved. 100,000 bookmarks take a second or two, and a
 
 ## Correcting the tree
 
-Here `js` and `javascript` are apart, `python` has missed `programming`, and `funny` has taken two
-links from their subject:
+Here `js` and `javascript` are apart, `python` has missed `programming`, and `funny` has split the
+links about music:
 
     $ out/tagfolders examples/muddled.html -o bookmarks.html -r lost-tags.csv --min-links 2
     music (3)
