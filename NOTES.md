@@ -4,7 +4,8 @@
 None.
 
 ## Rules that must always hold
-1. Each distinct address appears exactly once. None is lost, and none is made up.
+1. Each distinct address appears exactly once. None is lost, and none is made up. With
+   `--strip-tracking`, that's each distinct cleaned address.
 2. A link keeps the earliest date on which I saved it.
 3. Whatever the hints, a link only sits under folders named for tags that it really had, in some
    spelling, or in the unsorted folder.
@@ -14,6 +15,9 @@ None.
 7. My hints are obeyed, whatever the order of their lines. Wherever a nested tag is in a link's path,
    its hinted parent comes just before it, if the link has that parent and it can have a folder. A
    `top` or weak tag's folder is always at the top.
+8. With `--strip-tracking`, no saved http or https address has a tracking parameter in its query.
+9. Cleaning an address changes nothing else in it. Its site, path, other parameters and fragment stay
+   as they were written.
 
 ## Other rules that a user would notice
 - Of two tags that are on equally many links, neither is inferred to be the other's parent.
@@ -46,6 +50,10 @@ None.
   text.
 - A merged link has the first spelling of its address in the input, the first title that isn't
   empty, and all of its distinct notes.
+- Addresses are cleaned before they're compared, so those that differ only in their tracking become
+  one link, and count as repeats. They count once towards a folder's size.
+- Cleaning can leave a space at the end of an address, as in `?q=a &utm_id=1`. It's saved, but doesn't
+  count when addresses are compared, since a browser drops it.
 - In an HTML export, markup in a title or a note is kept as text, except for `b`, `strong`, `i`, `em`,
   `p` and `br` tags, and any of the format's own tags or comments at the very end of a note. `p` and
   `br` break the line. A title runs to the last `</A>` on the line that has the first.
