@@ -1,0 +1,27 @@
+// Takes the tracking parameters, such as utm_source, off web addresses.
+
+const click_ids: List<Text> = ["fbclid", "gclid", "msclkid"]
+
+// Returns `address` without its tracking parameters.
+pub fn clean(address: Str) -> Text {
+  if not is_web(address) { return address }
+
+  (page, fragment) = address.cut('#')
+  (start, some(query)) = page.cut('?') else return address
+  parameters = query.split('&').list()
+  kept = parameters.filter(parameter => not is_tracking(parameter))
+  if kept.size == parameters.size { return address }
+
+  new_query = kept.join("&")
+  new_page: Text = if new_query.is_empty() { start } else { "{start}?{new_query}" }
+  if fragment is some(text) { "{new_page}#{text}" } else { new_page }
+}
+
+fn is_web(address: Str) -> Bool {
+  address.starts_with_no_case_ascii("http://") or address.starts_with_no_case_ascii("https://")
+}
+
+fn is_tracking(parameter: Str) -> Bool {
+  name = parameter.cut('=').0
+  name.starts_with_no_case_ascii("utm_") or click_ids.any(id => name.equals_no_case_ascii(id))
+}
