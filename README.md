@@ -32,6 +32,7 @@ bookmarking services write, or Pinboard's JSON.
 | `--threshold PERCENT` | 80 | How many of a tag's links need a broader tag for it to be nested |
 | `--ignore TAG` | | Make no folder for this tag, such as `toread`. It's still reported. Can be repeated |
 | `--hints FILE` | | Correct the tree, as shown below |
+| `--strip-tracking` | | Take the tracking parameters off addresses, as shown below |
 
 It exits with 1 if an export is damaged, 2 for a wrong option or hint or a file that can't be read,
 and 3 if an output can't be saved. 100,000 bookmarks take a second or two, and a million take 10 to
@@ -102,6 +103,16 @@ to least, and each passes over any broader tag that's already inside it.
 A tag in a hint or `--ignore` that no link has gets a warning. A line that isn't a hint stops the
 run, with its number, and nothing is saved. So does a spelling in two `same` lines, a tag with two
 parents or with a parent and `top`, a circle, or a weak tag in a `nest`.
+
+## Taking tracking off
+
+With `--strip-tracking`, both files have `https://x.example/a?id=7#top` in place of
+`https://x.example/a?utm_source=rss&id=7#top`. A query's parameter goes if its name begins with `utm_`,
+or is `fbclid`, `gclid` or `msclkid`, in any case. The `?` goes too if that leaves the query empty.
+The rest of the address stays as it was written, and so do titles, notes and any address that doesn't
+begin with `http://` or `https://`.
+
+Addresses that are the same once they're cleaned become one link, as other repeats do.
 
 ## What's proved, and what's tested
 

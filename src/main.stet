@@ -1,4 +1,4 @@
-// tagfolders EXPORT... --out FILE --report FILE [--hints FILE]
+// tagfolders EXPORT... --out FILE --report FILE [--hints FILE] [--strip-tracking]
 //
 // Reads the exports, and saves a bookmark file that has folders, and a report of the lost tags.
 import cli
@@ -17,6 +17,7 @@ import ./placement { Placement }
 import ./report
 import ./spelling
 import ./synonyms { Synonyms }
+import ./tracking
 
 // Turns tagged bookmarks into a folder tree that a browser can import.
 data Options {
@@ -28,6 +29,7 @@ data Options {
   threshold: Percent = 80,  // nest a tag if this percentage of its links have a broader one
   ignore: List<Text>,       // make no folder for this tag, such as toread
   hints: cli.File?,         // correct the tree by the same, nest, top and weak lines in this file
+  strip_tracking: Bool,     // take utm_*, fbclid, gclid and msclkid off http and https addresses
 }
 
 Options is cli.Cli {
@@ -103,7 +105,8 @@ fn run(options: Options) {
 
   check_outputs(options)
   given = read_hints(options.hints)
-  bookmarks = read_exports(options.exports)
+  var bookmarks = read_exports(options.exports)
+  if options.strip_tracking { tracking.clean_all(edit bookmarks) }
   collection = organize(bookmarks, given, options) catch e { fail hint_failure(options.hints, e) }
   totals = describe_totals(bookmarks.size, collection)
 

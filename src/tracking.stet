@@ -1,6 +1,18 @@
 // Takes the tracking parameters, such as utm_source, off web addresses.
+import ./addresses
+import ./links { Bookmark }
 
 const click_ids: List<Text> = ["fbclid", "gclid", "msclkid"]
+
+// This has to come before repeats are merged, since cleaning can make two addresses the same.
+pub fn clean_all(edit bookmarks: [Bookmark]) {
+  for edit bookmark in bookmarks {
+    bookmark.address = clean(bookmark.address)
+
+    // The address may now end in a space, which a browser would drop.
+    bookmark.key = addresses.key(addresses.tidy(bookmark.address))
+  }
+}
 
 // Returns `address` without its tracking parameters.
 pub fn clean(address: Str) -> Text {
