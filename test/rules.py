@@ -29,6 +29,8 @@ PARENTS = {"code": "code.1", "code.1.0": "code", "cuisine": "food.0.0", "r&d.0.0
 TOP = ["<art>.0", "voyagé.1.0"]
 WEAK = ["toread", "voyagé.2"]
 
+TRACKING = ["utm_source=rss", "UTM_Medium=a=b?c", "utm_", "fbclid=AbC", "gclid", "MSCLKID="]
+
 
 def make_tags(rng):
     """Follows a hidden tree of topics, with the gaps and stray tags of a real collection."""
@@ -179,6 +181,26 @@ def check_hints(bookmarks):
                 assert depth > 0 and path[depth - 1] == parent, link
 
 
+def add_tracking(address, rng):
+    start, query = address.split("?")
+    parameters = query.split("&")
+    for parameter in rng.sample(TRACKING, rng.randrange(4)):
+        parameters.insert(rng.randint(0, len(parameters)), parameter)
+    return f"{start}?{'&'.join(parameters)}"
+
+
+def check_tracking(bookmarks):
+    """Once it's taken off, tracking has to leave no trace, even where it told repeats apart."""
+    rng = random.Random(2)
+    tracked = [saved._replace(address=add_tracking(saved.address, rng)) for saved in bookmarks]
+    write_html("tracked.html", tracked[::2])
+    write_json("tracked.json", tracked[1::2])
+    convert("tracked.html", "tracked.json", "-o", "cleaned.html", "-r", "cleaned.csv",
+            "--strip-tracking")
+    for kind in ["html", "csv"]:
+        assert filecmp.cmp(f"cleaned.{kind}", f"out.{kind}", shallow=False), kind
+
+
 def main():
     bookmarks = list(make_collection(int(sys.argv[1]) if sys.argv[1:] else 100_000))
     write_html("export.html", bookmarks[::2])
@@ -195,6 +217,7 @@ def main():
         assert first.read() == second.read(), "converting the output changed it"
 
     check_hints(bookmarks)
+    check_tracking(bookmarks)
 
 
 main()
