@@ -84,7 +84,12 @@ fn run(options: Options) {
   claim before organize(bookmarks, given, asked) {
     identical(asked, options)
       and (any read_exports(files) returned read {
-        identical(files, options.exports) and identical(bookmarks, read)
+        identical(files, options.exports)
+          and if options.strip_tracking {
+            tracking.are_cleaned(bookmarks, read)
+          } else {
+            identical(bookmarks, read)
+          }
       })
       and any read_hints(file) returned read { identical(file, options.hints) and given == read }
   }
@@ -97,6 +102,15 @@ fn run(options: Options) {
           and text == report.write(collection, folders.unsorted_name(collection))
       } else {
         identical(file, options.out) and text == html_writer.write(folders.build(collection))
+      }
+    }
+  }
+
+  // If it's to be taken off, no tracking reaches either file.
+  claim before save(_, _) {
+    any organize(_, _, _) returned collection {
+      every filed in collection {
+        if options.strip_tracking { not tracking.has_tracking(filed.link.address) }
       }
     }
   }
@@ -139,6 +153,12 @@ fn organize(bookmarks: [Bookmark], given: [Hint], options: Options) -> List<fili
 
   claim if succeeds {
     last filing.organize returned collection and identical(collection, result)
+  }
+
+  claim if succeeds {
+    every filed in result {
+      any bookmark in bookmarks { bookmark.address == filed.link.address }
+    }
   }
 
   ignored = options.ignore.map(tag => entries.one_line(tag))
