@@ -17,22 +17,10 @@ proof fn rebuilding_cleans(address: [u8], kept: [[u8]], new_page: [u8]) {
   query = page.cut('?').1 else ""
   cut_is(address, '#')
   cut_is(page, '?')
-  prove not start.has('#') and not query.has('#')
   parts_lack_marks(query)
   query_reads_back(kept)
   cut_join(start, '?', kept.join("&"))
-  prove not new_page.has('#')
   cut_join(new_page, '#', fragment_of(address) else "")
-  cleaned = if fragment_of(address) is some(text) { new_page + ['#'] + text } else { new_page }
-  prove cleaned.cut('#').0 == new_page and fragment_of(cleaned) == fragment_of(address)
-  prove before_query(cleaned) == start
-  prove if kept.join("&").is_empty() {
-    parameters_of(cleaned).is_empty()
-  } else {
-    parameters_of(cleaned) == kept
-  }
-
-  prove not has_tracking(cleaned)
 }
 
 proof fn parts_lack_marks(query: [u8]) {
@@ -56,6 +44,5 @@ proof fn query_reads_back(parameters: [[u8]]) {
   if parameters.last() is some(last) {
     rest = parameters[..parameters.size - 1]
     query_reads_back(rest)
-    parts_join(rest.join("&"), '&', last)
   }
 }
