@@ -119,6 +119,14 @@ Addresses that are the same once they're cleaned become one link, as other repea
 The proofs start at the bookmarks and hints that the readers return, and hold for any of those and
 any options. They're about runs that finish, so they don't rule out a crash or running out of memory.
 
+**Cleaning, with `--strip-tracking`**
+- No saved http or https address has a tracking parameter in its query.
+- Cleaning leaves all that comes before the query, the other parameters in their order, and the
+  fragment as they were written. The `?` goes only if something was taken off and the query is then
+  empty. Any other address, and every title, note, date and tag, is left as it is.
+- Cleaning comes first, so what follows is about the cleaned addresses. Without the option, no
+  address is cleaned.
+
 **Merging**
 - Each distinct address is filed exactly once, and none is made up.
 - A link has the earliest date of its bookmarks, all of their tags, and no others. Giving a tag one
@@ -175,4 +183,5 @@ any options. They're about runs that finish, so they don't rule out a crash or r
   each file to the disk, whole or not at all.
 
 test/rules.py, which needs Python 3, checks the rules again with Python's own readers, on the files
-that the built program saves for 100,000 bookmarks, with and without hints.
+that the built program saves for 100,000 bookmarks, with and without hints. It also adds tracking to
+those bookmarks, and checks that `--strip-tracking` gives the same two files as before.
