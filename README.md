@@ -116,21 +116,24 @@ Addresses that are the same once they're cleaned become one link, as other repea
 
 ## What's proved, and what's tested
 
-The proofs start at the bookmarks and hints that the readers return, and hold for any of those and
-any options. They're about runs that finish, so they don't rule out a crash or running out of memory.
+The proofs hold for any bookmarks, hints and options, once those have been read. Reading them is only
+tested, so a misread export can still lose or change a link, an address or a tag. REVIEWS.md has
+examples. The proofs don't rule out a crash or running out of memory.
 
 **Cleaning, with `--strip-tracking`**
 - No saved http or https address has a tracking parameter in its query.
 - Cleaning leaves all that comes before the query, the other parameters in their order, and the
   fragment as they were written. The `?` goes only if something was taken off and the query is then
-  empty. Any other address, and every title, note, date and tag, is left as it is.
+  empty.
+- An address that has no tracking, or isn't http or https, is left as it is. So is every title, note,
+  date and tag.
 - Cleaning comes first, so what follows is about the cleaned addresses. Without the option, no
   address is cleaned.
 
 **Merging**
 - Each distinct address is filed exactly once, and none is made up.
-- A link has the earliest date of its bookmarks, all of their tags, and no others. Giving a tag one
-  spelling doesn't turn it into another tag, and no tag is left with two.
+- A link has the earliest date of its bookmarks, all of their tags, and no others.
+- Spellings that count as one tag all become the same spelling, and those that don't stay apart.
 
 **Hints, if they're accepted**
 - The spellings in a `same` line all become its first, in the bookmarks, the other hints and
@@ -141,14 +144,15 @@ any options. They're about runs that finish, so they don't rule out a crash or r
 
 **Filing**
 - Any tag that's on at least `--min-links` links and isn't ignored can have a folder, and no other
-  can. Unless a hint places it, each goes inside the narrowest of those that's broader than it, or at
-  the top if none is. It passes over weak tags, may pass over those that end up inside it, and passes
-  over no others. No tag is inside itself.
+  can.
+- Unless a hint places it, such a tag goes inside the least used one that's broader than it, or at the
+  top if there's none. Weak tags don't count for this, and a tag that ends up inside it may be passed
+  over. No tag is inside itself.
 - A link's folders are all named for its own tags, follow that nesting, and are no deeper than the
   limit.
-- No folder but the unsorted one is tiny, counting its subfolders.
-- Links aren't held back. Those that could go in a folder, but sit higher up or are unsorted, are too
-  few to fill it. If its tag isn't weak, that also counts those in a weak tag's folder.
+- Every folder but the unsorted one holds at least `--min-links` links, counting its subfolders.
+- Of the links that could go in a folder, fewer than `--min-links` are left somewhere worse. Worse
+  means unsorted, in a shallower folder, or in a weak tag's folder when this one's tag isn't weak.
 - Fewer than `--min-links` unsorted links have the same most used tag, leaving ignored tags aside, so
   long as each `nest` puts a tag inside a more used one.
 
@@ -169,8 +173,9 @@ any options. They're about runs that finish, so they don't rule out a crash or r
   several layouts, with unescaped markup in their titles, notes and folder names, have to give
   exactly their own links. They were written from knowledge of the formats, and no real export has
   been tried. NOTES.md has the cases that can't be told apart.
-- Deciding which addresses are the same, tidying the spaces in a tag, and which title, notes and
-  spellings a merged link keeps.
+- Deciding which addresses are the same, and which spellings are one tag without a hint. Case is
+  ignored, which joins `Maße` and `Masse` as well as `Python` and `python`.
+- Which title, notes and spellings a merged link keeps.
 - Reading the lines of a hints file, which hints are refused and at what line, and printing the
   warnings.
 - Ties between parents, which tag gives way to avoid a circle, and the choice between equally deep
@@ -179,8 +184,9 @@ any options. They're about runs that finish, so they don't rule out a crash or r
 - The order of folders, links and rows, and the outline and totals that are printed.
 - Turning a row into CSV, and that an importer understands the format. Both files are read back on
   generated input, but the bookmark file hasn't been tried in a real browser.
-- Reading the command line, the comparison that tells whether two names are one file, and writing
-  each file to the disk, whole or not at all.
+- Reading the command line, the comparison that tells whether two names are one file, and refusing
+  one file as both `--out` and `--report`.
+- Writing each file to the disk, whole or not at all.
 
 test/rules.py, which needs Python 3, checks the rules again with Python's own readers, on the files
 that the built program saves for 100,000 bookmarks, with and without hints. It also adds tracking to
