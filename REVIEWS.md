@@ -75,3 +75,94 @@ These could hurt a user, but look deliberate, or could fairly be wanted. I saw e
 - A hints file whose lines end in a bare CR is read as one line. If it starts with a comment, all its
   hints are passed over with no warning.
 - If the bookmark file can't be saved, the old report has already been replaced. It exits with 3.
+
+## 2027-01-07, second review, at de8631b
+
+The code hasn't changed since the review above, so its bugs are still open. They aren't repeated here.
+
+### What I tried
+- Exports written by hand in the layouts of Firefox, Safari and Pocket, ordinary web pages, comments,
+  separators, UTF-16 and Shift JIS, two formats in one file, and damage in the middle of a file.
+- Repeated and mistyped options, redirected and closed streams, a full disk, file modes, file names
+  that aren't UTF-8, and a kill during a save. No save left half a file.
+- Formulas in the report, odd Pinboard fields, and 23 pairs of near addresses. No pair was wrongly merged.
+- 100,000 links on one line, in as many folders, among comments or all with one address, and 117 MB of
+  icons. The slowest took 8 s. A million Pinboard posts took 18 s and 2.2 GB.
+
+### Bugs, worst first
+Each was run as `tmp/main in.html -o out.html -r lost.csv`. The first three lose links, and exit with 0
+and no warning.
+
+**1. A Pinboard export that follows an HTML one in the same file is dropped whole.** After
+`cat examples/tagged.html p.json > in.html`, where p.json is:
+
+    [{"href":"https://p.example/","description":"P","time":"2020-01-01T00:00:00Z","tags":"t"}]
+
+- Right: 11 links, as when the files are given separately, or else exit 1, as when they're joined in
+  the other order. NOTES.md's rule 1 says that no address is lost.
+- Got: "Filed 10 links". The post and its tag are in neither file. Bug 3 above only spoils a note if
+  both exports are whole, but this loses all of the second.
+
+**2. In a web page, a description takes in the links that come after its list has closed.**
+
+    <html><body>
+    <dl><dt><a href="https://a.example/">A</a></dt><dd>About A</dd></dl>
+    <ul><li><a href="https://b.example/">B</a></li></ul>
+    <dl><dt><a href="https://c.example/">C</a></dt></dl>
+    </body></html>
+
+- Right: three links, as without the `<dd>`, and A's note is `About A`. NOTES.md says that each link of
+  a page is a bookmark, and B is in no title or note.
+- Got: "Filed 2 links". B isn't a bookmark, and A's note goes on with `</dd></dl>`, the whole `<ul>`
+  and `<dl>`. A heading between two `<dl>` lists ends up in the note in the same way.
+
+**3. A web page that's cut short passes, if it has a whole `<dl>` before the cut.** This is all of it:
+
+    <html><body>
+    <dl><dt>Updated</dt><dd>May</dd></dl>
+    <ul>
+    <li><a href="https://a.example/">A</a></li>
+
+- Right: exit 1 with "it's cut short", as without the second line. Neither `<ul>` nor `<html>` is
+  closed, and NOTES.md's limit for a `</dl>` in a note doesn't apply.
+- Got: "Filed 1 link", so the links after the cut are lost without a word.
+
+**4. A whole export can be refused as cut short, if a folder's last link has a note.**
+
+    <!DOCTYPE NETSCAPE-Bookmark-file-1>
+    <DL><p>
+    <DT><H3>F</H3>
+    <DL><p>
+    <DT><A HREF="https://a.example/">A</A>
+    <DD>my note
+    </DL><p>
+    <HR NAME="Work">
+    <DT><A HREF="https://b.example/">B</A>
+    </DL><p>
+
+- Right: two links, as with a plain `<HR>` or without the note. Every list is closed.
+- Got: exit 1, "it's cut short: a <DL> list is never closed", with no line to look at. It's the same
+  with `<HR/>`, `<BR>`, `<!-- see <b>old</b> -->` or a commented-out bookmark in the separator's place.
+- This whole page, on one line, is also refused as cut short, for its `<ul>`:
+
+      <html><body><ul><li><a href="https://a.example/">A</a></li></ul><p><a href="https://b.example/">B</a></p></body></html>
+
+**5. A readable export is refused if it's given as `<(cmd)`.** In bash, with
+`<(cat examples/tagged.html)` in place of in.html:
+
+- Right: 10 links, as when the same bytes are piped to `/dev/stdin`.
+- Got: exit 2, "/dev/fd/63: access is denied". So do `--hints <(cmd)`, `-o >(cmd)` and a pipe named as
+  `/dev/fd/0`. It isn't the system that refuses: `cat` reads such a name, and strace shows no call denied.
+
+### For the owner to decide
+These could hurt a user, but look deliberate, or could fairly be wanted. I saw each of them.
+- With `--hints a.txt --hints b.txt`, a.txt is passed over with no warning, though exports and
+  `--ignore` add up. a.txt isn't protected either, so `-o a.txt` overwrites it.
+- An export with a run of zero bytes in place of some entries, as a broken download can leave, passes
+  as whole. examples/tagged.html with five entries zeroed gave 5 links, and exit 0.
+- A sign-in page that was saved in place of an export passes, and gives bookmarks such as `/forgot`.
+  A link in a page's `<script>` gives the bookmark `${url}`.
+- A page's relative addresses are saved as they're written, even with a `<base>`. So two sites'
+  `about.html` become one link.
+- One old Firefox live bookmark with a `FEEDURL` and no `HREF` stops the whole export, with its line.
+- A merged link keeps its first title even if that's just the address, and a later copy has a real one.
