@@ -231,3 +231,15 @@ test "words that a browser shows apart are never joined" {
 test "a note keeps a zero-width no-break space, wherever it is" {
   expect note_read("{each("", "\n")}\u{feff}a") == "\u{feff}a"
 }
+
+test "a stray quote is refused even if the text after it looks like an attribute" {
+  attributes = each(
+    `HREF="https://s.example/?q="E=mc2"" ADD_DATE="5" TAGS="t"`,
+    `HREF="javascript:location.href="https://a.example/save?url="+location.href"`,
+    `HREF="https://b.example/" ADD_DATE="1600000002" TAGS="physics,"e=mc2",relativity"`,
+    `HREF="https://b.example/" ADD_DATE="1600000002" TAGS="html,">,xss"`,
+  )
+  expect read(
+    "<DL><p>\n<DT><A HREF=a:>A</A>\n<DT><A {attributes}>B</A>\n</DL><p>"
+  ) fails BadExport { message: "line 3: a link has a stray quote in its address or its tags" }
+}
