@@ -114,6 +114,21 @@ begin with `http://` or `https://`.
 
 Addresses that are the same once they're cleaned become one link, as other repeats do.
 
+## Limits of reading
+
+An export is read with all its links, addresses and tags, or else it's refused and nothing is saved.
+Some exporters don't escape what they write, so the text can't always settle how to read it. These
+rules are used then.
+
+**Quotes**
+- A link with a stray quote in its address or tags is refused, with its line. But if the quotes happen
+  to make sound attributes, as in `HREF="a?q="x="y"`, they're read as attributes, and the address is
+  cut short. Of two attributes with one name, the first counts.
+- A quoted attribute is taken for the rest of a value if its name has a `/` or `?`. With no space
+  before it, its name can't have any punctuation but `-`, `_`, `:` and `.`.
+- If an address or tags come last in a link, a `">` in its title is taken for the link's real end, so
+  it's refused. That's unless the quote is in the title's own markup or quotation, as in `the ">" sign`.
+
 ## What's proved, and what's tested
 
 The proofs hold for any bookmarks, hints and options, once those have been read. Reading them is only

@@ -3,10 +3,18 @@ import html
 import scan
 import ./entries { BadExport, Entry }
 import ./html_layout { Mark }
+import ./link_quotes
 import ./links { Bookmark }
 
 // A link whose note may be still to come. Its title is as it was written.
-type OpenLink { tag: html.Tag, offset: Size, lead: Mark?, title: Str, note: Text = "" }
+type OpenLink {
+  tag: html.Tag,
+  written_tag: Str,
+  offset: Size,
+  lead: Mark?,
+  title: Str,
+  note: Text = "",
+}
 
 pub fn read(source: Str) -> List<Bookmark> {
   if not is_html(source) { fail not_an_export() }
@@ -96,17 +104,22 @@ fn ends_link(mark: Mark) -> Bool { mark is :link | :term | :heading | :list | :l
 
 // Reads the tag at `offset` and the title after it, and moves `at` past them.
 fn read_link(source: Str, offset: Size, edit at: Size) -> OpenLink {
-  from = offset + read_tag(source[offset..]).1
-  (tag, _) = read_tag(html_layout.escape_bare_ampersands(source[offset..from]))
+  (_, size) = read_tag(source[offset..]) else fail problem(source, offset, never_closed)
+  from = offset + size
+  written_tag = source[offset..from]
+  (tag, _) = read_tag(html_layout.escape_bare_ampersands(written_tag))
+    else panic("escaping an & doesn't change where a tag ends")
   lead = html_layout.lead_of(source, offset)
   at = html_layout.title_end(source, from, lead)
-  OpenLink { tag, offset, lead, title: source[from..at] }
+  OpenLink { tag, written_tag, offset, lead, title: source[from..at] }
 }
 
+const never_closed = "it's cut short or has a stray quote: an <A> tag is never closed"
+
 // Returns the tag that `text` starts with, and its size.
-fn read_tag(text: Str) -> (html.Tag, Size) {
+fn read_tag(text: Str) -> (html.Tag, Size)? {
   var tokens = html.tokenizer(text)
-  some(:start(tag)) = tokens.next() else fail cut_short("an <A> tag")
+  some(:start(tag)) = tokens.next() else return none
   (tag, tokens.position)
 }
 
@@ -117,26 +130,18 @@ fn OpenLink.read_note(edit self, source: Str, edit at: Size) {
   at = end
 }
 
-const never_in_names = ascii_set("\"'<&")
-
-// A quote that isn't escaped ends its value early, and the rest turns into attributes. If a >
-// follows, the tag ends too, and its date and tags turn up in the title.
-fn OpenLink.has_stray_quote(self) -> Bool {
-  @tag.attributes.any(((name, _)) => name.find_in(never_in_names) is not none)
-    or (not html_layout.has_details(@tag)
-      and html_layout.detail_names.any(name => @title.lower_ascii().contains("\" {name}=\"")))
-}
-
 fn OpenLink.finish(self, source: Str) -> Bookmark {
   // Reading on would cut the address short, or drop tags without reporting them.
-  if @has_stray_quote() {
-    fail @problem(source, "a link has a stray quote in its address or its tags")
+  if link_quotes.has_stray(@written_tag, @title) {
+    fail problem(source, @offset, "a link has a stray quote in its address or its tags")
   }
 
   // Pocket calls the date TIME_ADDED.
   date = (@tag.get("add_date") else @tag.get("time_added") else "").trim()
   saved = parse_date(date)
-  if saved is none and date != "" { fail @problem(source, "\"{date}\" isn't a Unix time") }
+  if saved is none and date != "" {
+    fail problem(source, @offset, "\"{date}\" isn't a Unix time")
+  }
 
   entry = Entry {
     address: @tag.get("href") else "",
@@ -146,11 +151,11 @@ fn OpenLink.finish(self, source: Str) -> Bookmark {
     tags: (@tag.get("tags") else "").split(',').list(),
   }
 
-  entry.bookmark() else fail @problem(source, "a link has no address")
+  entry.bookmark() else fail problem(source, @offset, "a link has no address")
 }
 
-fn OpenLink.problem(self, source: Str, message: Str) -> BadExport {
-  BadExport { message: "line {scan.position(source, @offset).line}: {message}" }
+fn problem(source: Str, offset: Size, message: Str) -> BadExport {
+  BadExport { message: "line {scan.position(source, offset).line}: {message}" }
 }
 
 const seconds_until_year_10000 = 253_402_300_800
