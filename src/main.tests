@@ -148,3 +148,22 @@ test "any tag can be ignored as the export writes it" (first: Text, second: Text
     expect summary.starts_with("{warning}Unsorted (1)\n")
   })
 }
+
+test "a file that holds a second export is refused" with scenarios {
+  header = "<!DOCTYPE NETSCAPE-Bookmark-file-1>\n<DL><p>\n"
+  first = "{header}<DT><A HREF=\"https://a.example/\" ADD_DATE=\"1600000001\" TAGS=\"a\">A</A>\n"
+  second = "{header}<DT><A HREF=\"https://b.example/\" TAGS=\"b\">B</A>\n</DL><p>\n"
+  posts =
+    `[{"href":"https://p.example/","description":"P","time":"2020-01-01T00:00:00Z","tags":"t"}]`
+  joined = each(
+    "{first}</DL><p>\n{posts}\n",
+    "{first}<DD>my note\n</DL><p>\n{second}",
+    "{first}<DD>my no{second}",
+  )
+  with_tool(() => {
+    write_file("both", joined)
+    expect run_command("both -o out -r lost")
+      == refusal(1, "both: it holds a second export, so please give the exports separately")
+    expect read_file("out") is none and read_file("lost") is none
+  })
+}
