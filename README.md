@@ -21,7 +21,8 @@ Build it with `stet release -o out/tagfolders`, and then try it:
     rust,programming,https://code.example/ownership,Ownership
 
 Give it one or more exports. Each is a bookmark HTML file with `TAGS`, as Firefox and most
-bookmarking services write, or Pinboard's JSON.
+bookmarking services write, or Pinboard's JSON. A file that holds two exports is refused, so give
+them separately.
 
 | Option | Default | Meaning |
 |-|-|-|
@@ -128,6 +129,14 @@ rules are used then.
   before it, its name can't have any punctuation but `-`, `_`, `:` and `.`.
 - If an address or tags come last in a link, a `">` in its title is taken for the link's real end, so
   it's refused. That's unless the quote is in the title's own markup or quotation, as in `the ">" sign`.
+
+**Two exports in one file**
+- A second export is told by how it starts: a doctype, `<html>` or JSON just after a list or a page
+  ends, Pinboard's posts at the end of the file, or a header that leads straight to a list of links
+  anywhere. So a title or a note that holds such a header is refused too, but a bookmarklet isn't.
+- A second list with no doctype, `<html>` or `<TITLE>` is read as more of the first export. A note
+  that ends in `<DL><p>` is taken to open such a list, so the file is refused if that's never closed.
+- Any other text before or after an export's lists, such as a CSV file, is passed over.
 
 ## What's proved, and what's tested
 

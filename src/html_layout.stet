@@ -35,7 +35,7 @@ table mark_named(name: Str) -> Mark? {
 }
 
 // Returns the name of the tag that `text` starts with, in lowercase. An end tag's has its slash.
-fn tag_name(text: Str) -> Text? {
+pub fn tag_name(text: Str) -> Text? {
   rest = try text.strip_prefix("<")
   start = if rest.starts_with("/") { 1 } else { 0 }
   end = start + try rest[start..].find_in(name_ends)
@@ -132,6 +132,9 @@ pub fn note_end(source: Str, from: Size, lead: Mark?) -> Size {
       text[..find_last_mark(text, :list_end) else find_last_mark(text, :page_end) else text.size]
   } else {
     text = text[..find_lead(text) else text.size]
+
+    // This opens a list of the file's. In the note, its end would hide that the file is cut short.
+    text = text.trim_end().trim_suffix("<DL><p>")
   }
 
   while last_tag(text) is some(at) and is_between_entries(text[at..].trim_end()) {
@@ -176,6 +179,12 @@ pub fn comment_end(source: Str, from: Size) -> Size? {
   entry = next_entry(comment, from, :term)
   if entry == comment.size { return comment.size }
   find_mark(comment[..entry], from, :link_end) else comment.size
+}
+
+// Returns the comment that `text` starts with, if it's closed before another is opened.
+pub fn closed_comment(text: Str) -> Str? {
+  inside = (try text.strip_prefix("<!--")).cut_text("<!--").0
+  text[.."<!---->".size + try inside.find_bytes("-->")]
 }
 
 fn find_mark(text: Str, from: Size, mark: Mark) -> Size? {

@@ -146,6 +146,17 @@ test "a title or a note can mention how an export begins" {
   expect links.map(read => (read.title, read.note)) == List.filled(2, (text, text))
 }
 
+test "a page isn't two exports because of its pictures, scripts or examples" {
+  links = "<ul><li><a href=a:>A</a></li></ul>\n"
+  between = each(
+    "<svg><title>Icon</title></svg>",
+    "<script>print('<!DOCTYPE html><html><title>x</title>'); all = [{post}]</script>",
+    "<pre>[{post}]</pre>",
+    "[edit]",
+  )
+  expect exports.read("<html><body>{links}{between}{links}</body></html>").size == 2
+}
+
 test "a bookmarklet or a Pinboard note can hold a whole export" {
   export = "{doctype}<DL><p><DT><A HREF=z:>Z</A></DL><p>"
   script = "javascript:write('{export}[\{}]','{export}{export}')"

@@ -50,6 +50,8 @@ fn Attribute.is_one_of(self, names: [Text]) -> Bool {
 fn Attribute.is_sound(self, earlier: [Attribute]) -> Bool {
   if @name.find_in(never_in_names) is not none { return false }
   if @quote == "" {
+    // A tag that was cut just before its quote takes in the one that follows it.
+    if @value.starts_with("<") { return false }
     return not earlier.any(each => each.quote != "" and @value.contains(each.quote))
   }
 

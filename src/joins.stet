@@ -1,0 +1,151 @@
+// Notices a second export in a file, as `cat a.html b.json` leaves one.
+//
+// The first may be cut short anywhere, so this goes by the text and not by the file's structure. A
+// title or a note can mention a doctype or hold some JSON, so neither is enough by itself.
+import html
+import ./html_layout
+
+pub fn has_second_export(contents: [u8], is_json: Bool) -> Bool {
+  if contents.utf8() is some(text) { return is_joined(text, is_json) }
+
+  // The two may be in different character sets. Without its zeros, UTF-16's markup is ASCII.
+  is_joined(contents.utf8_lossy().replace("\0", ""), is_json)
+}
+
+fn is_joined(text: Str, is_json: Bool) -> Bool {
+  ends_with_posts(text)
+    or if is_json {
+      has_start_after_json(text) or has_later_export(text, 0)
+    } else {
+      has_later_export(text, entries_start(text))
+    }
+}
+
+// Returns where an HTML export's header is over.
+fn entries_start(text: Str) -> Size {
+  var tokens = html.tokenizer(text)
+  while tokens.next() is some(token) {
+    if token is :start(tag) and tag.name is "dl" | "ul" | "ol" | "dt" | "a" { break }
+  }
+
+  tokens.position
+}
+
+// Looks for an export's start just after another's end, and for a whole header anywhere but in the
+// file's own, which is over by `from`.
+fn has_later_export(text: Str, from: Size) -> Bool {
+  var at: Size = 0, has_doctype = false
+  while html_layout.next_tag(text, at) is some(start) {
+    at = start + 1
+    name = html_layout.tag_name(text[start..]) else continue
+    if name is "/dl" | "/ul" | "/ol" | "/html" {
+      at = max(at, text.size - skip_closing(text[start..]).size)
+      if starts_export(text[at..]) and not is_in_attribute(text, start) { return true }
+    } else if name is "!doctype" | "html" | "/title" {
+      is_later = start >= from or (has_doctype and name == "!doctype")
+      if is_later and leads_to_list(text[at..], name) and not is_in_attribute(text, start) {
+        return true
+      }
+
+      if name == "!doctype" { has_doctype = true }
+    }
+  }
+
+  false
+}
+
+fn has_start_after_json(text: Str) -> Bool {
+  var rest = text
+  while rest.cut(']').1 is some(after) {
+    rest = skip_blanks(after)
+    if starts_export(rest) or html_layout.mark_at(rest, 0) == :list { return true }
+  }
+
+  false
+}
+
+// `text` runs to the end of the file.
+fn starts_export(text: Str) -> Bool {
+  ends_as_json = text.trim_end().last_bytes(1) is "]" | "}"
+  html_layout.tag_name(text) is some("!doctype" | "html")
+    or starts_posts(text)
+    or (ends_as_json and ["[\{", "[]", "\{\""].any(start => json_start(text).starts_with(start)))
+}
+
+// Whether the file ends as Pinboard's export does, and one begins somewhere after the file does.
+fn ends_with_posts(text: Str) -> Bool {
+  if not text.trim_end().ends_with("]") { return false }
+
+  var rest = skip_blanks(text).trim_prefix("[")
+  while rest.find('[') is some(at) {
+    if starts_posts(rest[at..]) { return true }
+    rest = rest[at + 1..]
+  }
+
+  false
+}
+
+const post_fields: List<Text> = [
+  "href", "description", "extended", "meta", "hash", "time", "shared", "toread", "tags",
+]
+
+fn starts_posts(text: Str) -> Bool {
+  json_start(text).strip_prefix("[\{\"") is some(rest) and post_fields.has(rest.cut('"').0)
+}
+
+// Returns enough of `text` to hold the name of its first field, without any indents.
+fn json_start(text: Str) -> Text { text.first_bytes(64).words().list().join("") }
+
+// Whether the tags in `text` lead through a list or a page's heading to an entry, with no words
+// but the page's title. `first` is the name of the tag that has begun just before `text`.
+fn leads_to_list(text: Str, first: Str) -> Bool {
+  var rest = text.cut('>').1 else "", has_list = false, has_heading = false
+  loop {
+    (words, _) = rest.cut('<')
+    rest = rest[words.size..]
+    if rest.is_empty() { return has_list and words.is_blank() }
+    if html_layout.closed_comment(rest) is some(comment) and words.is_blank() {
+      rest = rest[comment.size..]
+      continue
+    }
+
+    name = html_layout.tag_name(rest) else return false
+    if not words.is_blank() and name is not "/title" | "/h1" | "/style" { return false }
+
+    // A link's title, a folder's name and a picture's <title> aren't a header's. If the first tag
+    // comes again, the caller will look from there.
+    if name is "/a" | "/h3" | "/svg" or name == first { return false }
+    if name is "a" | "h3" { return has_list or (has_heading and name == "h3") }
+    if name is "dl" | "ul" | "ol" { has_list = true }
+    if name == "/h1" { has_heading = true }
+    rest = rest.cut('>').1 else ""
+  }
+}
+
+// A bookmarklet can hold a whole export.
+fn is_in_attribute(text: Str, at: Size) -> Bool {
+  ["\"", "'"].any(quote => {
+    text[..at].cut_last_text(quote).0.ends_with("=")
+      and text[at..].cut_text(quote).1 is some(after)
+      and after.first_bytes(1) is " " | ">"
+  })
+}
+
+// Skips the closing tags and comments that can come after an export's last list.
+fn skip_closing(text: Str) -> Str {
+  var rest = text
+  loop {
+    if html_layout.closed_comment(rest) is some(comment) {
+      rest = skip_blanks(rest[comment.size..])
+    } else if html_layout.tag_name(rest) is some(name) and (name == "p" or name.starts_with("/")) {
+      rest = skip_blanks(rest.cut('>').1 else "")
+    } else {
+      return rest
+    }
+  }
+}
+
+// Skips spaces and byte-order marks. UTF-16's mark isn't UTF-8, so its bytes have been replaced.
+fn skip_blanks(text: Str) -> Str {
+  text.trim_start().trim_prefix("\u{feff}").trim_prefix("\u{fffd}\u{fffd}").trim_start()
+}
