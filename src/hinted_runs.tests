@@ -203,3 +203,17 @@ test "a weak tag's folder is a last resort, and is dropped if it's tiny" with sc
       """
   })
 }
+
+test "a second hints file is refused, and doesn't leave the first to be overwritten"
+    with scenarios {
+  with_files(["web,js"], "top: js\n", () => {
+    write_file("more.txt", "weak: web\n")
+    for out in ["out.html", "hints.txt"] {
+      run = run_command("in.html -o {out} -r lost.csv --hints hints.txt --hints more.txt")
+      expect run.exit_code == 2 and run.stderr.contains("--hints")
+    }
+
+    expect read_file("hints.txt") == "top: js\n"
+    expect read_file("out.html") is none and read_file("lost.csv") is none
+  })
+}
