@@ -217,3 +217,24 @@ test "a second hints file is refused, and doesn't leave the first to be overwrit
     expect read_file("out.html") is none and read_file("lost.csv") is none
   })
 }
+
+test "--hints can't be repeated, however it's written and wherever it is" with scenarios {
+  first = each("--hints hints.txt", "--hints=hints.txt")
+  second = each("--hints hints.txt", "--hints=./hints.txt", "--hints gone --hints=gone")
+  with_files(["web,js"], "top: js\n", () => {
+    for line in ["{first} in.html {second}", "in.html {second} {first}"] {
+      run = run_command("{line} -o out.html -r lost.csv")
+      expect run.exit_code == 2 and run.stderr.contains("--hints")
+    }
+
+    expect read_file("out.html") is none and read_file("lost.csv") is none
+  })
+}
+
+test "another option can be repeated, and its last value counts" with scenarios {
+  with_files(["web,js"], "top: js\n", () => {
+    run = run_command("--min-links 9 -o first.html {command} --min-links 1 --ignore=--hints")
+    expect run.exit_code == 0 and run.stderr.contains("js (1)\n")
+    expect read_file("first.html") is none
+  })
+}

@@ -28,7 +28,7 @@ data Options {
   min_links: Positive = 3,  // fold a folder with fewer links than this into its parent
   threshold: Percent = 80,  // nest a tag if this percentage of its links have a broader one
   ignore: List<Text>,       // make no folder for this tag, such as toread
-  hints: cli.File?,         // correct the tree by the same, nest, top and weak lines in this file
+  hints: List<cli.File>,    // correct the tree by the same, nest, top and weak lines in this file
   strip_tracking: Bool,     // take utm_*, fbclid, gclid and msclkid off http and https addresses
 }
 
@@ -44,6 +44,8 @@ Options is cli.Cli {
 }
 
 type Exports = List<cli.File> where it.size > 0
+
+fn Options.hints_file(self) -> cli.File? { @hints.last() }
 
 data Failure { kind: FailureKind, message: Text }
 
@@ -74,10 +76,15 @@ fn run(options: Options) {
   }
 
   claim before save(file, _) {
-    if options.hints is some(input) { refuse_overlap(file, input) returned _ }
+    every input in options.hints { refuse_overlap(file, input) returned _ }
   }
 
   claim never uses files except [files.read, save]
+
+  // No hints file that the command line names is passed over.
+  claim before read_hints(file) {
+    every named in options.hints { file is some(read) and identical(read, named) }
+  }
 
   // What's filed is all that was read, by the rules that the user asked for.
   claim organize.calls.size <= 1
@@ -91,7 +98,9 @@ fn run(options: Options) {
             identical(bookmarks, read)
           }
       })
-      and any read_hints(file) returned read { identical(file, options.hints) and given == read }
+      and any read_hints(file) returned read {
+        identical(file, options.hints_file()) and given == read
+      }
   }
 
   // Both files are saved, and they're made from the same filed links.
@@ -118,10 +127,13 @@ fn run(options: Options) {
   claim if succeeds { save.calls.size == 2 and save never failed }
 
   check_outputs(options)
-  given = read_hints(options.hints)
+  given = read_hints(options.hints_file())
   var bookmarks = read_exports(options.exports)
   if options.strip_tracking { tracking.clean_all(edit bookmarks) }
-  collection = organize(bookmarks, given, options) catch e { fail hint_failure(options.hints, e) }
+  collection = organize(bookmarks, given, options) catch e {
+    fail hint_failure(options.hints_file(), e)
+  }
+
   totals = describe_totals(bookmarks.size, collection)
 
   // The report goes first, so that there's never a new bookmark file without one.
@@ -195,7 +207,7 @@ fn check_outputs(options: Options) {
     refuse_overlap(options.report, file, "--report would overwrite an export")
   }
 
-  if options.hints is some(file) {
+  if options.hints_file() is some(file) {
     refuse_overlap(options.out, file, "--out would overwrite the hints file")
     refuse_overlap(options.report, file, "--report would overwrite the hints file")
   }
