@@ -32,7 +32,7 @@ them separately.
 | `--min-links N` | 3 | The fewest links that a folder may hold, counting its subfolders |
 | `--threshold PERCENT` | 80 | How many of a tag's links need a broader tag for it to be nested |
 | `--ignore TAG` | | Make no folder for this tag, such as `toread`. It's still reported. Can be repeated |
-| `--hints FILE` | | Correct the tree, as shown below |
+| `--hints FILE` | | Correct the tree, as shown below. Can only be given once |
 | `--strip-tracking` | | Take the tracking parameters off addresses, as shown below |
 
 It exits with 1 if an export is damaged, 2 for a wrong option or hint or a file that can't be read,

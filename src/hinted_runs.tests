@@ -238,3 +238,10 @@ test "another option can be repeated, and its last value counts" with scenarios 
     expect read_file("first.html") is none
   })
 }
+
+test "the help doesn't say that --hints can be repeated" with scenarios {
+  with_files([], "", () => {
+    help = run_command("--help").stdout
+    expect help.contains("weak lines in this file\n") and help.contains("(can be repeated)")
+  })
+}

@@ -28,7 +28,7 @@ data Options {
   min_links: Positive = 3,  // fold a folder with fewer links than this into its parent
   threshold: Percent = 80,  // nest a tag if this percentage of its links have a broader one
   ignore: List<Text>,       // make no folder for this tag, such as toread
-  hints: List<cli.File>,    // correct the tree by the same, nest, top and weak lines in this file
+  hints: HintsFiles,        // correct the tree by the same, nest, top and weak lines in this file
   strip_tracking: Bool,     // take utm_*, fbclid, gclid and msclkid off http and https addresses
 }
 
@@ -45,7 +45,10 @@ Options is cli.Cli {
 
 type Exports = List<cli.File> where it.size > 0
 
-fn Options.hints_file(self) -> cli.File? { @hints.last() }
+// This is a list so that a second file is refused. Otherwise it would silently replace the first.
+type HintsFiles = List<cli.File> where it.size <= 1, "can only be given once"
+
+fn Options.hints_file(self) -> cli.File? { @hints.first() }
 
 data Failure { kind: FailureKind, message: Text }
 
@@ -60,12 +63,26 @@ fn main() -> u8 {
   claim if result == 0 { run never failed }
   claim never uses files except [run]
 
-  options = cli.read<Options>("tagfolders") catch e { return cli.report(e) }
+  options = cli.read<Options>("tagfolders", prints_help: false) catch e {
+    if e.reason is not :help { return cli.report(e) }
+    for line in e.help { Console.print(correct_help("{line}")) }
+    return 0
+  }
+
   run(options) catch e {
     return io.report(e.kind.exit_code, "tagfolders: {system.unquoted_line(e.message)}")
   }
 
   0
+}
+
+// The generated help says that any list can be repeated.
+fn correct_help(line: Str) -> Str {
+  if line.trim_start().starts_with("--hints") {
+    line.trim_suffix(" (can be repeated)")
+  } else {
+    line
+  }
 }
 
 fn run(options: Options) {
