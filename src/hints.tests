@@ -25,3 +25,11 @@ test "a line that isn't a hint is refused, with its number" {
   )
   expect parse("# Mine\n\n{line}\ntop: z") fails BadHint { line_number: 3, message: "{message}" }
 }
+
+test "each line is read, however the lines end" {
+  (first, second) = (each("\n", "\r\n", "\r"), each("\n", "\r\n", "\r"))
+  expect parse("# My corrections{first}top: js{second}weak: web{first}") == [
+    Hint { line_number: 2, kind: :top, tags: ["js"] },
+    Hint { line_number: 3, kind: :weak, tags: ["web"] },
+  ]
+}
