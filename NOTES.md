@@ -11,7 +11,7 @@ None.
    spelling, or in the unsorted folder.
 4. Every tag that's missing from a link's folder path is reported once, and no other is.
 5. No folder is deeper than I allowed, and none but the unsorted folder is tiny.
-6. My exports and my hints file are never overwritten.
+6. My exports are never overwritten, and no hints file that I name is passed over or overwritten.
 7. My hints are obeyed, whatever the order of their lines. Wherever a nested tag is in a link's path,
    its hinted parent comes just before it, if the link has that parent and it can have a folder. A
    `top` or weak tag's folder is always at the top.
@@ -32,7 +32,7 @@ None.
 - Each `--ignore` names one tag, so `--ignore a,b` matches nothing, and gets a warning. So does an
   empty one.
 - A hint's word ends at the first colon, and `#` only starts a comment at the start of a line, so a
-  tag can hold either. It can't hold a comma.
+  tag can hold either. It can't hold a comma. A line can end in LF, CR LF or CR.
 - A `same` line may have just one tag, which sets its spelling, and may repeat a spelling of its own.
   A tag may be both `top` and weak.
 - A tag that's nested in one that can't have a folder is still placed by that hint, so no other parent

@@ -14,7 +14,9 @@ pub fn Hint.refusal(self, message: Str) -> BadHint {
 // Checks each line by itself, and not whether the lines agree.
 pub fn parse(text: Str) -> List<Hint> {
   var hints = List<Hint>()
-  for index, written in text.lines() {
+
+  // A bare CR ends a line too, or else a comment could hide all the hints after it.
+  for index, written in text.replace("\r\n", "\n").replace("\r", "\n").lines() {
     line = entries.one_line(written)
     if line != "" and not line.starts_with("#") { hints.push(parse_line(line, index + 1)) }
   }
