@@ -243,3 +243,34 @@ test "a stray quote is refused even if the text after it looks like an attribute
     "<DL><p>\n<DT><A HREF=a:>A</A>\n<DT><A {attributes}>B</A>\n</DL><p>"
   ) fails BadExport { message: "line 3: a link has a stray quote in its address or its tags" }
 }
+
+fn notes_read(export: Str) -> List<Text> { read(export).map(link => "{link.address} {link.note}") }
+
+test "a separator after a folder isn't taken into its last link's note" {
+  separator = each("<HR>", `<HR NAME="Work">`, "<HR/>", "<BR>", "<!-- see <b>old</b> -->")
+  export = """
+    <!DOCTYPE NETSCAPE-Bookmark-file-1>
+    <DL><p>
+    <DT><H3>F</H3>
+    <DL><p>
+    <DT><A HREF="https://a.example/">A</A>
+    <DD>my note
+    </DL><p>
+    {separator}
+    <DT><A HREF="https://b.example/">B</A>
+    </DL><p>
+    """
+  expect notes_read(export) == ["https://a.example/ my note", "https://b.example/ "]
+}
+
+test "a page's description doesn't take in the links after its list" {
+  page = """
+    <html><body>
+    <dl><dt><a href="https://a.example/">A</a></dt><dd>About A</dd></dl>{each("", "<h2>More</h2>")}
+    <ul><li><a href="https://b.example/">B</a></li></ul>
+    <dl><dt><a href="https://c.example/">C</a></dt></dl>
+    </body></html>
+    """
+  expect notes_read(page)
+    == ["https://a.example/ About A", "https://b.example/ ", "https://c.example/ "]
+}
