@@ -138,6 +138,15 @@ rules are used then.
   that ends in `<DL><p>` is taken to open such a list, so the file is refused if that's never closed.
 - Any other text before or after an export's lists, such as a CSV file, is passed over.
 
+**Where a note ends**
+- A note ends where its list does, or at the next entry. A link or a whole list inside it stays there.
+- In a web page, any `</dl>` that the note didn't open ends it. A file counts as a page if it hasn't
+  the bookmark doctype, and its first `<dl>` has no `<p>` after it and is in lowercase or in `<html>`.
+- In an export, such a `</dl>` is part of the note if words follow it, unless it's written as a list's
+  end is. That's a `</DL><p>` that's alone on its line or before a tag, or a `</DL>` that's before a
+  tag and either starts its line or follows `</dd>`. A note with one of those is cut short there, and
+  an export whose list ends in another way can be refused as cut short.
+
 ## What's proved, and what's tested
 
 The proofs hold for any bookmarks, hints and options, once those have been read. Reading them is only

@@ -104,33 +104,37 @@ pub const detail_names: List<Text> = ["add_date", "time_added", "tags"]
 pub fn has_details(tag: html.Tag) -> Bool { detail_names.any(name => tag.get(name) is not none) }
 
 // Returns where the title that begins at `from` ends. That's at the last </A> on the line that has
-// the first, since a title can hold links of its own.
-pub fn title_end(source: Str, from: Size, lead: Mark?) -> Size {
+// the first, since a title can hold links of its own, unless its entry ends sooner.
+pub fn title_end(source: Str, from: Size, lead: Mark?, is_page: Bool) -> Size {
   text = source[..next_entry(source, from, lead)]
   var end = find_mark(text, from, :link_end) else {
-    return find_mark(text, from, :note) else note_end(source, from, lead)
+    return find_mark(text, from, :note) else note_end(source, from, lead, is_page)
   }
 
   while find_mark(text, end + 1, :link_end) is some(later) {
     between = (text[end..later].cut('>').1 else "").trim_start()
     if text[end..later].find_in(ascii_set("\r\n")) is not none { break }
     if mark_at(between, 0) is some(:note | :list_end) { break }
+    if between.lower_ascii().contains(if lead == :item { "</li>" } else { "</dt>" }) { break }
     end = later
   }
 
   end
 }
 
-// Returns where the note that begins at `from` ends. Nothing marks that, so it runs up to the tags
-// that come before the next entry. The last note ends with the last list, or else with the page.
-pub fn note_end(source: Str, from: Size, lead: Mark?) -> Size {
-  end = next_entry(source, from, lead)
+// Returns where the note that begins at `from` ends. That's where its list does, or else at the
+// tags that come before the next entry. The last note ends with the last list, or else with the
+// page.
+pub fn note_end(source: Str, from: Size, lead: Mark?, is_page: Bool) -> Size {
+  entry = next_entry(source, from, lead)
+  list_end = find_list_end(source[from..entry], is_page)
+  end = list_end.map(size => from + size) else entry
   start = from + own_lists_end(source[from..end])
   var text = source[start..end]
   if end == source.size {
     text =
       text[..find_last_mark(text, :list_end) else find_last_mark(text, :page_end) else text.size]
-  } else {
+  } else if end == entry {
     text = text[..find_lead(text) else text.size]
 
     // This opens a list of the file's. In the note, its end would hide that the file is cut short.
@@ -142,6 +146,69 @@ pub fn note_end(source: Str, from: Size, lead: Mark?) -> Size {
   }
 
   start + text.size
+}
+
+// Returns the position of the </DL> that closes a note's list, in the text up to the next entry. An
+// export's note can have an unescaped one, but a web page's markup means what it says.
+fn find_list_end(text: Str, is_page: Bool) -> Size? {
+  separators = separators_start(text)
+  var at: Size = 0, open_lists = 0
+  while next_tag(text, at) is some(start) {
+    at = start + (closed_comment(text[start..])?.size else 1)
+    mark = mark_at(text, start)
+    if mark == :list { open_lists += 1 }
+    if mark != :list_end { continue }
+
+    is_after_words = start >= separators
+    if open_lists > 0 {
+      // The note may have left its own list open.
+      if is_after_words and is_before_paragraph(text[start..]) { return start }
+      open_lists -= 1
+    } else if is_page or is_after_words or is_laid_out_as_end(text, start) {
+      return start
+    }
+  }
+
+  none
+}
+
+// Returns where the comments and the tags that can separate entries begin, at the end of `text`.
+fn separators_start(text: Str) -> Size {
+  var rest = text[..find_lead(text) else text.size].trim_end()
+  loop {
+    if rest.ends_with("-->") and rest.cut_last_text("<!--") is (before, some(_)) {
+      rest = before.trim_end()
+    } else if last_tag(rest) is some(at) and is_separator(rest[at..]) {
+      rest = rest[..at].trim_end()
+    } else {
+      return rest.size
+    }
+  }
+}
+
+fn is_separator(tag: Str) -> Bool {
+  is_between_entries(tag) or (tag_name(tag) is some("hr" | "br") and tag.count(">") == 1)
+}
+
+// Whether the </DL> at `at` is written as a file's own is, and not as part of a sentence.
+fn is_laid_out_as_end(text: Str, at: Size) -> Bool {
+  before = text[..at].trim_end_chars(indent)
+  starts_line = before.ends_with("\n") or before.ends_with("\r")
+  after = text[at..].cut('>').1 else ""
+  if not is_before_paragraph(text[at..]) {
+    ends_note = before.last_bytes("</dd>".size).equals_no_case_ascii("</dd>")
+    return (starts_line or ends_note) and after.trim_start().starts_with("<")
+  }
+
+  rest = after["<p>".size..].trim_start_chars(indent)
+  rest.trim_start().starts_with("<") or (starts_line and rest.first_bytes(1) is "\r" | "\n")
+}
+
+const indent = ascii_set(" \t")
+
+// Whether the tag that `text` starts with has a <p> after it, as exporters write their lists' tags.
+pub fn is_before_paragraph(text: Str) -> Bool {
+  text.cut('>').1 is some(after) and after.starts_with_no_case_ascii("<p>")
 }
 
 // Returns the end of the last list that a note both opens and closes. A note may also leave one
@@ -187,7 +254,7 @@ pub fn closed_comment(text: Str) -> Str? {
   text[.."<!---->".size + try inside.find_bytes("-->")]
 }
 
-fn find_mark(text: Str, from: Size, mark: Mark) -> Size? {
+pub fn find_mark(text: Str, from: Size, mark: Mark) -> Size? {
   var at = try next_tag(text, from)
   while mark_at(text, at) != mark { at = try next_tag(text, at + 1) }
   at

@@ -19,6 +19,7 @@ type OpenLink {
 pub fn read(source: Str) -> List<Bookmark> {
   if not is_html(source) { fail not_an_export() }
 
+  is_page = is_web_page(source)
   var bookmarks = List<Bookmark>(), open: OpenLink? = none
   var at: Size = 0, open_lists = 0, open_item_lists = 0, is_page_open = first_tag(source) == "html"
 
@@ -35,8 +36,8 @@ pub fn read(source: Str) -> List<Bookmark> {
     if ends_link(mark) and open.take() is some(link) { bookmarks.push(link.finish(source)) }
 
     match mark {
-      :link => open = read_link(source, start, edit at)
-      :note => if edit open is some(link) { link.read_note(source, edit at) }
+      :link => open = read_link(source, start, is_page, edit at)
+      :note => if edit open is some(link) { link.read_note(source, is_page, edit at) }
       :heading => if html_layout.lead_of(source, start) == :term {
         at = html_layout.heading_end(source, at)
       }
@@ -73,9 +74,18 @@ pub fn read(source: Str) -> List<Bookmark> {
 
 // This goes by how the file begins, since the notes in a CSV or RSS export can hold HTML too.
 fn is_html(source: Str) -> Bool {
-  (first_tag(source) is some(name) and opening_tags.has(name))
-    or source.contains("<!DOCTYPE NETSCAPE-Bookmark-file-1>")
+  (first_tag(source) is some(name) and opening_tags.has(name)) or source.contains(doctype)
 }
+
+// Whether a file is an ordinary page, and not an export, which may have unescaped notes.
+fn is_web_page(source: Str) -> Bool {
+  if source.contains(doctype) { return false }
+  list = source[(html_layout.find_mark(source, 0, :list) else return false)..]
+  not html_layout.is_before_paragraph(list)
+    and (list.starts_with("<dl") or first_tag(source) == "html")
+}
+
+const doctype = "<!DOCTYPE NETSCAPE-Bookmark-file-1>"
 
 const opening_tags: List<Text> = [
   "html", "head", "meta", "title", "body", "h1", "dl", "dt", "ul", "ol", "li", "a",
@@ -103,14 +113,14 @@ fn cut_short(part: Str) -> BadExport {
 fn ends_link(mark: Mark) -> Bool { mark is :link | :term | :heading | :list | :list_end }
 
 // Reads the tag at `offset` and the title after it, and moves `at` past them.
-fn read_link(source: Str, offset: Size, edit at: Size) -> OpenLink {
+fn read_link(source: Str, offset: Size, is_page: Bool, edit at: Size) -> OpenLink {
   (_, size) = read_tag(source[offset..]) else fail problem(source, offset, never_closed)
   from = offset + size
   written_tag = source[offset..from]
   (tag, _) = read_tag(html_layout.escape_bare_ampersands(written_tag))
     else panic("escaping an & doesn't change where a tag ends")
   lead = html_layout.lead_of(source, offset)
-  at = html_layout.title_end(source, from, lead)
+  at = html_layout.title_end(source, from, lead, is_page)
   OpenLink { tag, written_tag, offset, lead, title: source[from..at] }
 }
 
@@ -124,8 +134,8 @@ fn read_tag(text: Str) -> (html.Tag, Size)? {
 }
 
 // Reads the note whose <DD> has begun before `at`, and moves `at` past it.
-fn OpenLink.read_note(edit self, source: Str, edit at: Size) {
-  end = html_layout.note_end(source, at, @lead)
+fn OpenLink.read_note(edit self, source: Str, is_page: Bool, edit at: Size) {
+  end = html_layout.note_end(source, at, @lead, is_page)
   @note.add(html_layout.plain_text(source[at..end].cut('>').1 else ""))
   at = end
 }

@@ -274,3 +274,11 @@ test "a page's description doesn't take in the links after its list" {
   expect notes_read(page)
     == ["https://a.example/ About A", "https://b.example/ ", "https://c.example/ "]
 }
+
+test "any </dl> ends a page's description, but not an export's note" {
+  entries = "<DT><A HREF=a>A</A><DD>Note</DL> See <A HREF=b>B</A>"
+  expect notes_read("{each("<dl>", "<HTML><DL>")}{entries}<DL><DT><A HREF=c>C</A></DL></HTML>")
+    == ["a Note", "b ", "c "]
+  expect notes_read("{each("<DL>", "<dl><p>", "{doctype}<dl>")}{entries}</DL>")
+    == ["a Note</DL> See <A HREF=b>B</A>"]
+}
