@@ -133,7 +133,8 @@ rules are used then.
 **Two exports in one file**
 - A second export is told by how it starts: a doctype, `<html>` or JSON just after a list or a page
   ends, Pinboard's posts at the end of the file, or a header that leads straight to a list of links
-  anywhere. So a title or a note that holds such a header is refused too, but a bookmarklet isn't.
+  anywhere. So a title or a note that holds such a header is refused too. A bookmarklet that does
+  isn't, and nor is a whole web page inside an export's list.
 - A second list with no doctype, `<html>` or `<TITLE>` is read as more of the first export. A note
   that ends in `<DL><p>` is taken to open such a list, so the file is refused if that's never closed.
 - Any other text before or after an export's lists, such as a CSV file, is passed over.

@@ -260,7 +260,7 @@ pub fn find_mark(text: Str, from: Size, mark: Mark) -> Size? {
   at
 }
 
-fn find_last_mark(text: Str, mark: Mark) -> Size? {
+pub fn find_last_mark(text: Str, mark: Mark) -> Size? {
   var at = try text.find_last('<')
   while mark_at(text, at) != mark { at = try text[..at].find_last('<') }
   at

@@ -40,12 +40,10 @@ fn has_later_export(text: Str, from: Size) -> Bool {
     name = html_layout.tag_name(text[start..]) else continue
     if name is "/dl" | "/ul" | "/ol" | "/html" {
       at = max(at, text.size - skip_closing(text[start..]).size)
-      if starts_export(text[at..]) and not is_in_attribute(text, start) { return true }
+      if starts_export(text[at..]) and not is_quoted(text, at) { return true }
     } else if name is "!doctype" | "html" | "/title" {
       is_later = start >= from or (has_doctype and name == "!doctype")
-      if is_later and leads_to_list(text[at..], name) and not is_in_attribute(text, start) {
-        return true
-      }
+      if is_later and leads_to_list(text[at..], name) and not is_quoted(text, start) { return true }
 
       if name == "!doctype" { has_doctype = true }
     }
@@ -67,9 +65,19 @@ fn has_start_after_json(text: Str) -> Bool {
 // `text` runs to the end of the file.
 fn starts_export(text: Str) -> Bool {
   ends_as_json = text.trim_end().last_bytes(1) is "]" | "}"
-  html_layout.tag_name(text) is some("!doctype" | "html")
+  starts_page(text)
     or starts_posts(text)
     or (ends_as_json and ["[\{", "[]", "\{\""].any(start => json_start(text).starts_with(start)))
+}
+
+// A doctype or <html> that's only mentioned has words, an end tag or the next entry after it.
+fn starts_page(text: Str) -> Bool {
+  if html_layout.tag_name(text) is not some("!doctype" | "html") { return false }
+  next = (text.cut('>').1 else "").trim_start()
+  next.is_empty()
+    or (next.starts_with("<")
+      and not next.starts_with("</")
+      and html_layout.mark_at(next, 0) is not some(:term | :note))
 }
 
 // Whether the file ends as Pinboard's export does, and one begins somewhere after the file does.
@@ -122,7 +130,17 @@ fn leads_to_list(text: Str, first: Str) -> Bool {
   }
 }
 
-// A bookmarklet can hold a whole export.
+// A bookmarklet can hold a whole export, and a note can hold a whole page.
+fn is_quoted(text: Str, at: Size) -> Bool { is_in_attribute(text, at) or is_in_list(text, at) }
+
+// Whether a page starts at `at`, and ends before the file's last list does.
+fn is_in_list(text: Str, at: Size) -> Bool {
+  text[at..].starts_with("<")
+    and not text[at..].starts_with_no_case_ascii("<!DOCTYPE NETSCAPE")
+    and html_layout.find_mark(text, at, :page_end) is some(end)
+    and html_layout.find_last_mark(text[end..], :list_end) is not none
+}
+
 fn is_in_attribute(text: Str, at: Size) -> Bool {
   ["\"", "'"].any(quote => {
     text[..at].cut_last_text(quote).0.ends_with("=")

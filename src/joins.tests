@@ -138,6 +138,9 @@ test "a title or a note can mention how an export begins" {
   text = each(
     "{doctype}",
     "It has {doctype} and <DL> at the top",
+    "Is </html><html> allowed?",
+    "Not </ul> <!DOCTYPE html>",
+    "<html><body><ul><li><a href=z:>z</a></li></ul></body></html>",
     "<!DOCTYPE html><html><head><title>x</title></head><body><ul><li>y</li></ul></body></html>",
     `[{"href":"p:","time":"2020-01-01T00:00:00Z","tags":"t"}]`,
   )
