@@ -167,3 +167,29 @@ test "a file that holds a second export is refused" with scenarios {
     expect read_file("out") is none and read_file("lost") is none
   })
 }
+
+test "the case of a percent escape doesn't make another link" with scenarios {
+  addresses = [
+    "http://x.example/%c3%a9", "http://x.example/é", "http://x.example/%C3%A9",
+    "http://x.example/a%2fb", "http://x.example/a%2Fb", "http://x.example/a%2FB",
+    "http://x.example/a/b", "javascript:go(%c3%a9)", "javascript:go(%C3%A9)",
+  ]
+  dates = [3, 1, 2, 4, 5, 6, 7, 8, 9]
+  links = List.filled_by(addresses.size, i => {
+    "<DT><A HREF=\"{addresses[i]}\" ADD_DATE=\"{dates[i]}\" TAGS=\"t{i + 1}\">T{i + 1}</A>\n"
+  })
+
+  with_tool(() => {
+    write_file("escapes", "<DL><p>\n{links.join("")}</DL><p>\n")
+    expect run_command("escapes -o out -r lost").exit_code == 0
+    saved = (read_file("out") else "").lines().filter(line => line.contains("<A "))
+    expect saved.map(line => line.trim()).join("\n") == """
+      <DT><A HREF="http://x.example/%c3%a9" ADD_DATE="1" TAGS="t1,t2,t3">T1</A>
+      <DT><A HREF="http://x.example/a%2fb" ADD_DATE="4" TAGS="t4,t5">T4</A>
+      <DT><A HREF="http://x.example/a%2FB" ADD_DATE="6" TAGS="t6">T6</A>
+      <DT><A HREF="http://x.example/a/b" ADD_DATE="7" TAGS="t7">T7</A>
+      <DT><A HREF="javascript:go(%c3%a9)" ADD_DATE="8" TAGS="t8">T8</A>
+      <DT><A HREF="javascript:go(%C3%A9)" ADD_DATE="9" TAGS="t9">T9</A>
+      """
+  })
+}
