@@ -49,16 +49,48 @@ test "a key is its own key" (rest: Text) {
 
 const pieces: List<Text> = [
   "a", "A", "/", "?", "#", "%", "%25", "%23", "%2F", "|", "%7C", "^", "%5E", "\\", "%5C", ".", "+",
+  "%2f", "g", "G", "2", "é", "%c3%A9", "<", "%3c",
 ]
 
-test "no two plain ASCII endings share a key" {
+// What a server is asked for: each byte, and whether it comes as an escape.
+fn request_for(ending: Str) -> List<(u8, Bool)> {
+  var request = List<(u8, Bool)>(), rest = ending.bytes
+  while rest.first() is some(byte) {
+    if byte == '%' and rest.slice(1, 3)?.parse_digits(16) is some(escaped) {
+      request.push((u8(escaped), true))
+      rest = rest[3..]
+    } else {
+      request.push((byte, byte >= 128 or byte == '<'))
+      rest = rest[1..]
+    }
+  }
+
+  request
+}
+
+test "two endings share a key just if they ask a server for the same thing" {
   var endings: List<Text> = [""]
   for _ in 0..3 {
     endings = endings.flat_map(start => pieces.map(piece => start + piece))
   }
 
-  addresses = Set.of(endings.map(ending => "https://a.example/{ending}"))
-  expect Set.of(addresses.map(address => key(address))).size == addresses.size
+  // Each ending is compared with the first that has its key, and the first that has its request.
+  var by_key = Map<Text, Text>(), by_request = Map<List<(u8, Bool)>, Text>()
+  for ending in endings {
+    expect by_key.get_or_insert(key("https://a.example/{ending}"), ending)
+      == by_request.get_or_insert(request_for(ending), ending)
+  }
+}
+
+test "an escape's case doesn't count in any part after a web address's host" {
+  start = "{each("http", "https", "ftp")}://a.example{each("/", "?", "#")}"
+  expect key("{start}%c3%a9%2f") == key("{start}%C3%A9%2F")
+}
+
+test "an escape's case counts anywhere else" {
+  address =
+    each("https://ann*@a.example/", "file:///*", "ws://a.example/*", "a.example/*", "data:,*")
+  expect key(address.replace("*", "%2f")) != key(address.replace("*", "%2F"))
 }
 
 test "the slash after a bare host doesn't count if the host has an accent" {
