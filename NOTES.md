@@ -4,8 +4,8 @@
 None.
 
 ## Rules that must always hold
-1. Each distinct address appears exactly once. None is lost, and none is made up. With
-   `--strip-tracking`, that's each distinct cleaned address.
+1. Each distinct address appears exactly once, in a spelling that I saved. None is lost, and none is
+   made up. With `--strip-tracking`, that's each distinct cleaned address.
 2. A link keeps the earliest date on which I saved it.
 3. Whatever the hints, a link only sits under folders named for tags that it really had, in some
    spelling, or in the unsorted folder.
@@ -46,7 +46,8 @@ None.
   final slash, queries and fragments all do, since a wrong merge loses a link. As a limit, a host and
   its `xn--` form, `/x/../y` and `/y`, and `\` and `/` are kept apart too.
 - A space, `"`, `<`, `>` or a non-ASCII character after an address's host is the same as its percent
-  escape. Anything but an http, https or ftp address with a valid host is only the same as its exact
+  escape. The case of an escape's two hex digits doesn't count there, so `%2f` is `%2F`, though not
+  `/`. Anything but an http, https or ftp address with a valid host is only the same as its exact
   text.
 - A merged link has the first spelling of its address in the input, the first title that isn't
   empty, and all of its distinct notes.

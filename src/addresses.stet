@@ -26,7 +26,20 @@ fn web_key(address: Str) -> Text? {
   end = address[start..].find_in(host_ends).map(size => start + size) else address.size
   (site, rest) = (try site_key(address[..end]), address[end..])
   slash = if rest.starts_with("/") { "" } else { "/" }
-  "{site}{slash}{rest.percent_encode(sent_unescaped)}"
+  "{site}{slash}{capitalize_escapes(rest.percent_encode(sent_unescaped))}"
+}
+
+// Writes the hex digits of each percent escape in capitals, so that %2f is the same as %2F.
+fn capitalize_escapes(text: Str) -> Text {
+  var written = "", rest = text
+  while rest.cut('%') is (before, some(after)) {
+    digits = after.first_bytes(2)
+    size = if digits.size == 2 and digits.parse_digits(16) is not none { 2 } else { 0 }
+    written.add("{before}%{after[..size].upper_ascii()}")
+    rest = after[size..]
+  }
+
+  written + rest
 }
 
 // A site is the part of an address before its path, as in https://ann@a.example:443.
