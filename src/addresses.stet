@@ -33,8 +33,7 @@ fn web_key(address: Str) -> Text? {
 fn capitalize_escapes(text: Str) -> Text {
   var written = "", rest = text
   while rest.cut('%') is (before, some(after)) {
-    digits = after.first_bytes(2)
-    size = if digits.size == 2 and digits.parse_digits(16) is not none { 2 } else { 0 }
+    size = if after.slice(0, 2)?.parse_digits(16) is none { 0 } else { 2 }
     written.add("{before}%{after[..size].upper_ascii()}")
     rest = after[size..]
   }

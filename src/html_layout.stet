@@ -151,6 +151,8 @@ pub fn note_end(source: Str, from: Size, lead: Mark?, is_page: Bool) -> Size {
 // Returns the position of the </DL> that closes a note's list, in the text up to the next entry. An
 // export's note can have an unescaped one, but a web page's markup means what it says.
 fn find_list_end(text: Str, is_page: Bool) -> Size? {
+  if not text.contains("</") { return none }  // Most notes have no end tag at all.
+
   separators = separators_start(text)
   var at: Size = 0, open_lists = 0
   while next_tag(text, at) is some(start) {

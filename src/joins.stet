@@ -37,13 +37,18 @@ fn has_later_export(text: Str, from: Size) -> Bool {
   var at: Size = 0, has_doctype = false
   while html_layout.next_tag(text, at) is some(start) {
     at = start + 1
+
+    // These are nearly all of an export's tags, and it's slow to copy their names.
+    if text[at..].first_bytes(2) is "DT" | "A " | "/A" | "DD" { continue }
     name = html_layout.tag_name(text[start..]) else continue
     if name is "/dl" | "/ul" | "/ol" | "/html" {
-      at = max(at, text.size - skip_closing(text[start..]).size)
-      if starts_export(text[at..]) and not is_quoted(text, at) { return true }
+      at = text.size - skip_closing(text[start..]).size
+      if starts_export(text[at..]) and not is_embedded(text, at) { return true }
     } else if name is "!doctype" | "html" | "/title" {
       is_later = start >= from or (has_doctype and name == "!doctype")
-      if is_later and leads_to_list(text[at..], name) and not is_quoted(text, start) { return true }
+      if is_later and leads_to_list(text[at..], name) and not is_embedded(text, start) {
+        return true
+      }
 
       if name == "!doctype" { has_doctype = true }
     }
@@ -131,7 +136,7 @@ fn leads_to_list(text: Str, first: Str) -> Bool {
 }
 
 // A bookmarklet can hold a whole export, and a note can hold a whole page.
-fn is_quoted(text: Str, at: Size) -> Bool { is_in_attribute(text, at) or is_in_list(text, at) }
+fn is_embedded(text: Str, at: Size) -> Bool { is_in_list(text, at) or is_in_attribute(text, at) }
 
 // Whether a page starts at `at`, and ends before the file's last list does.
 fn is_in_list(text: Str, at: Size) -> Bool {

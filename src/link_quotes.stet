@@ -33,12 +33,13 @@ fn next_attribute(edit rest: Str) -> Attribute? {
   written = rest.trim_start().strip_prefix("=")?.trim_start()
     else return Attribute { name, value: "", quote: "", is_joined }
 
-  quote = if written.starts_with("\"") or written.starts_with("'") { written[..1] } else { "" }
+  quote = if quotes.has(written.first_bytes(1)) { written[..1] } else { "" }
   value = if quote == "" { written.cut_in(value_ends).0 } else { written[1..].cut_text(quote).0 }
   rest = written[quote.size + value.size..].trim_prefix(quote)
   Attribute { name, value, quote, is_joined }
 }
 
+const quotes: List<Text> = ["\"", "'"]
 const name_ends = ascii_set(" \t\r\n\u{c}=>")
 const value_ends = ascii_set(" \t\r\n\u{c}>")
 
@@ -52,7 +53,9 @@ fn Attribute.is_sound(self, earlier: [Attribute]) -> Bool {
   if @quote == "" {
     // A tag that was cut just before its quote takes in the one that follows it.
     if @value.starts_with("<") { return false }
-    return not earlier.any(each => each.quote != "" and @value.contains(each.quote))
+    return not quotes.any(
+      quote => @value.contains(quote) and earlier.any(each => each.quote == quote)
+    )
   }
 
   // A web page can have names such as (click), but only a plain one is trusted just after a quote.
