@@ -18,6 +18,8 @@ None.
 8. With `--strip-tracking`, no saved http or https address has a tracking parameter in its query.
 9. Cleaning an address changes nothing else in it. Its site, path, other parameters and fragment stay
    as they were written.
+10. Within the limits that README.md gives, an export is either read with all its links, addresses and
+    tags, or refused. A refused run saves nothing.
 
 ## Other rules that a user would notice
 - Of two tags that are on equally many links, neither is inferred to be the other's parent.
@@ -29,6 +31,7 @@ None.
   or homes, goes to the first in byte order, so the order of the input doesn't change the tree.
 - `Python` and `python` are one tag. Accents count, and runs of spaces don't. A tag is shown in its
   most used spelling, unless a `same` hint names it. The other hints don't change its spelling.
+- If an option other than `--ignore` or `--hints` is repeated, its last value counts.
 - Each `--ignore` names one tag, so `--ignore a,b` matches nothing, and gets a warning. So does an
   empty one.
 - A hint's word ends at the first colon, and `#` only starts a comment at the start of a line, so a
@@ -57,11 +60,7 @@ None.
   count when addresses are compared, since a browser drops it.
 - In an HTML export, markup in a title or a note is kept as text, except for `b`, `strong`, `i`, `em`,
   `p` and `br` tags, and any of the format's own tags or comments at the very end of a note. `p` and
-  `br` break the line. A title runs to the last `</A>` on the line that has the first.
-- An unescaped link in a title or a note stays in the text. As a limit, one that has a date or tags,
-  follows a `<DT>`, or is introduced just as the bookmark before it was (by `<li>`, or by nothing)
-  is read as a bookmark, since an extra link does less harm than a lost one. So is a bookmark that's
-  commented out just after a note, and a link on a later line of a title that already has one.
+  `br` break the line.
 - The folders in an export don't count as tags, and aren't kept.
 - In an HTML export, only a reference with its semicolon is decoded, so `?a&reg_id=5` stays as it is.
 - Icons, keywords, and flags such as private and unread aren't kept. Tags stay in the `TAGS`
@@ -74,9 +73,6 @@ None.
 - An export is refused whole, and nothing is saved, if it's cut short, isn't in UTF-8 or a character
   set that it names, or has a link with no address, an unreadable date, or a stray quote in its
   address or tags. So is JSON with a post that has no `time` or `tags`.
-- As a limit, an export that's cut in a note or just after a folder can pass, if a note has an
-  unescaped `</dl>` that looks like the file's own: it closes no list of the note's, is in capitals,
-  or has a `<p>` after it.
 - Folders come before links, in order of name, with the unsorted folder last. Links are oldest
   first, with the undated ones last.
 - The unsorted folder is left out if it's empty, and is called `Unsorted 2` if a tag's folder at the

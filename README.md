@@ -118,8 +118,8 @@ Addresses that are the same once they're cleaned become one link, as other repea
 ## Limits of reading
 
 An export is read with all its links, addresses and tags, or else it's refused and nothing is saved.
-Some exporters don't escape what they write, so the text can't always settle how to read it. These
-rules are used then.
+Some exporters don't escape what they write, so the text can't always settle how to read it. Here are
+the rules for that, and the other limits.
 
 **Quotes**
 - A link with a stray quote in its address or tags is refused, with its line. But if the quotes happen
@@ -139,20 +139,35 @@ rules are used then.
   that ends in `<DL><p>` is taken to open such a list, so the file is refused if that's never closed.
 - Any other text before or after an export's lists, such as a CSV file, is passed over.
 
-**Where a note ends**
+**Titles and notes**
+- A title runs to the last `</A>` on the line that has the first, unless its entry ends sooner. So a
+  page's second link on that line is part of the first's title.
 - A note ends where its list does, or at the next entry. A link or a whole list inside it stays there.
+- A link in a title or a note is read as a bookmark if it has a date or tags, follows a `<DT>`, or is
+  introduced just as the bookmark before it was (by `<li>`, or by nothing), since an extra link does
+  less harm than a lost one. So is a bookmark that's commented out just after a note, and a link on a
+  later line of a title that already has one.
 - In a web page, any `</dl>` that the note didn't open ends it. A file counts as a page if it hasn't
   the bookmark doctype, and its first `<dl>` has no `<p>` after it and is in lowercase or in `<html>`.
 - In an export, such a `</dl>` is part of the note if words follow it, unless it's written as a list's
   end is. That's a `</DL><p>` that's alone on its line or before a tag, or a `</DL>` that's before a
   tag and either starts its line or follows `</dd>`. A note with one of those is cut short there, and
-  an export whose list ends in another way can be refused as cut short.
+  if the list ends in another way, the note takes in what follows, or the export is refused.
+
+**Damage that can pass**
+- An export that's cut in a note or just after a folder can pass, if a note has an unescaped `</dl>`
+  that looks like the file's own: it closes no list of the note's, is in capitals, or has a `<p>`
+  after it.
+- A web page that's cut short can pass, if it has a whole `<dl>` before the cut. So can a file with
+  whole entries missing from its middle.
+- If an export's header names no character set, an unescaped `<meta charset>` in a title or a note
+  sets it for the whole file, which can garble accents in addresses and tags.
 
 ## What's proved, and what's tested
 
 The proofs hold for any bookmarks, hints and options, once those have been read. Reading them is only
-tested, so a misread export can still lose or change a link, an address or a tag. REVIEWS.md has
-examples. The proofs don't rule out a crash or running out of memory.
+tested, so a misread export can still lose or change a link, an address or a tag, as the limits above
+show. The proofs don't rule out a crash or running out of memory.
 
 **Cleaning, with `--strip-tracking`**
 - No saved http or https address has a tracking parameter in its query.
@@ -200,13 +215,14 @@ examples. The proofs don't rule out a crash or running out of memory.
 - A run that succeeds has saved both files, and made them from the bookmarks of all the exports, by
   the options and hints that it was given. If reading an export or the hints, or saving a file, fails,
   it doesn't exit with 0.
+- The hints that are used come from the only hints file that the options name.
 - Nothing is saved to a file until it has passed a comparison with every export and the hints file.
 
 **Only tested**
-- Reading the exports, and noticing that one is damaged or in another format. Generated exports in
-  several layouts, with unescaped markup in their titles, notes and folder names, have to give
-  exactly their own links. They were written from knowledge of the formats, and no real export has
-  been tried. NOTES.md has the cases that can't be told apart.
+- Reading the exports, and noticing that one is damaged, is in another format, has a stray quote or
+  has a second export joined to it. Generated exports in several layouts, with unescaped markup in
+  their titles, notes and folder names, have to give exactly their own links. They were written from
+  knowledge of the formats, and no real export has been tried.
 - Deciding which addresses are the same, and which spellings are one tag without a hint. Case is
   ignored, which joins `Maße` and `Masse` as well as `Python` and `python`.
 - Which title, notes and spellings a merged link keeps.
@@ -218,8 +234,8 @@ examples. The proofs don't rule out a crash or running out of memory.
 - The order of folders, links and rows, and the outline and totals that are printed.
 - Turning a row into CSV, and that an importer understands the format. Both files are read back on
   generated input, but the bookmark file hasn't been tried in a real browser.
-- Reading the command line, the comparison that tells whether two names are one file, and refusing
-  one file as both `--out` and `--report`.
+- Reading the command line, which includes refusing a second `--hints`. The comparison that tells
+  whether two names are one file, and refusing one file as both `--out` and `--report`.
 - Writing each file to the disk, whole or not at all.
 
 test/rules.py, which needs Python 3, checks the rules again with Python's own readers, on the files
