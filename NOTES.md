@@ -19,7 +19,7 @@ None.
 9. Cleaning an address changes nothing else in it. Its site, path, other parameters and fragment stay
    as they were written.
 10. Within the limits that README.md gives, an export is either read with all its links, addresses and
-    tags, or refused. A refused run saves nothing.
+    tags, or refused with nothing saved.
 
 ## Other rules that a user would notice
 - Of two tags that are on equally many links, neither is inferred to be the other's parent.
