@@ -4,54 +4,9 @@
 // would take a link in a note for a bookmark, and would skip all the links after a stray `<script>`
 // or `<!--`. So this looks only for the few tags that give the file its shape.
 import html
-
-// The start of a tag that can be part of the file's shape.
-pub type Mark =
-  | link
-  | link_end
-  | term
-  | item
-  | note
-  | heading
-  | list
-  | list_end
-  | item_list
-  | item_list_end
-  | page_end
-
-table mark_named(name: Str) -> Mark? {
-  "a"            => :link
-  "/a"           => :link_end
-  "dt"           => :term
-  "li"           => :item
-  "dd"           => :note
-  "h3"           => :heading
-  "dl"           => :list
-  "/dl"          => :list_end
-  "ul" or "ol"   => :item_list
-  "/ul" or "/ol" => :item_list_end
-  "/html"        => :page_end
-  else           => none
-}
-
-// Returns the name of the tag that `text` starts with, in lowercase. An end tag's has its slash.
-pub fn tag_name(text: Str) -> Text? {
-  rest = try text.strip_prefix("<")
-  start = if rest.starts_with("/") { 1 } else { 0 }
-  end = start + try rest[start..].find_in(name_ends)
-  if rest[end] == '<' { none } else { rest[..end].lower_ascii() }
-}
-
-const name_ends = ascii_set(" \t\r\n/<>")
-
-pub fn mark_at(source: Str, at: Size) -> Mark? { mark_named(try tag_name(source[at..])) }
-
-// Returns the position of the first `<` at or after `from`.
-pub fn next_tag(source: Str, from: Size) -> Size? { from + try source.bytes[from..].find('<') }
-
-// Returns the position of the tag that `text` ends with, but for spaces.
-fn last_tag(text: Str) -> Size? {
-  if text.trim_end().ends_with(">") { text.find_last('<') } else { none }
+import ./html_tags {
+  Mark, closed_comment, find_last_mark, find_mark, is_before_paragraph, last_tag, mark_at, next_tag,
+  tag_name,
 }
 
 // Returns the tag that introduces an entry at `at`. Browsers write <DT>, and Pocket writes <li>.
@@ -208,11 +163,6 @@ fn is_laid_out_as_end(text: Str, at: Size) -> Bool {
 
 const indent = ascii_set(" \t")
 
-// Whether the tag that `text` starts with has a <p> after it, as exporters write their lists' tags.
-pub fn is_before_paragraph(text: Str) -> Bool {
-  text.cut('>').1 is some(after) and after.starts_with_no_case_ascii("<p>")
-}
-
 // Returns the end of the last list that a note both opens and closes. A note may also leave one
 // open, so a </DL> in capitals or with a <p> after it, as exporters write them, is never its own.
 fn own_lists_end(note: Str) -> Size {
@@ -248,64 +198,4 @@ pub fn comment_end(source: Str, from: Size) -> Size? {
   entry = next_entry(comment, from, :term)
   if entry == comment.size { return comment.size }
   find_mark(comment[..entry], from, :link_end) else comment.size
-}
-
-// Returns the comment that `text` starts with, if it's closed before another is opened.
-pub fn closed_comment(text: Str) -> Str? {
-  inside = (try text.strip_prefix("<!--")).cut_text("<!--").0
-  text[.."<!---->".size + try inside.find_bytes("-->")]
-}
-
-pub fn find_mark(text: Str, from: Size, mark: Mark) -> Size? {
-  var at = try next_tag(text, from)
-  while mark_at(text, at) != mark { at = try next_tag(text, at + 1) }
-  at
-}
-
-pub fn find_last_mark(text: Str, mark: Mark) -> Size? {
-  var at = try text.find_last('<')
-  while mark_at(text, at) != mark { at = try text[..at].find_last('<') }
-  at
-}
-
-// Decodes a title or a note. Markup stays as it's written, as in `Vec<T>`, except for the tags that
-// only format text.
-pub fn plain_text(written: Str) -> Text {
-  var plain = "", from = 0, at = 0
-  while next_tag(written, at) is some(start) {
-    at = start + 1
-    end = start + 1 + (written[start..].first_bytes(longest_formatting).find('>') else continue)
-    replacement = formatting(written[start..end].lower_ascii()) else continue
-    plain.add(unescape(written[from..start]))
-    plain.add(replacement)
-    from = end
-  }
-
-  plain + unescape(written[from..])
-}
-
-const longest_formatting = "</strong>".size
-
-table formatting(tag: Str) -> Str? {
-  "<br>" or "<br/>" or "<br />"                => "\n"
-  "<b>" or "</b>" or "<strong>" or "</strong>" => ""
-  "<i>" or "</i>" or "<em>" or "</em>"         => ""
-  "<p>" or "</p>"                              => "\n"
-  else                                         => none
-}
-
-fn unescape(written: Str) -> Text { html.unescape(escape_bare_ampersands(written)) }
-
-// Escapes each & that doesn't begin a whole reference, with its semicolon. Even browsers export
-// addresses with a bare &, and by HTML's rules `?a&reg_id=5` would be read as `?a®_id=5`.
-pub fn escape_bare_ampersands(written: Str) -> Text {
-  var escaped = "", rest = written
-  while rest.cut('&') is (before, some(after)) {
-    is_reference = html.parse_reference(after, false) is some((_, size)) and after[size - 1] == ';'
-    escaped.add(before)
-    escaped.add(if is_reference { "&" } else { "&amp;" })
-    rest = after
-  }
-
-  escaped + rest
 }

@@ -2,7 +2,9 @@
 import html
 import scan
 import ./entries { BadExport, Entry }
-import ./html_layout { Mark }
+import ./html_layout
+import ./html_tags { Mark }
+import ./html_text
 import ./link_quotes
 import ./links { Bookmark }
 
@@ -25,14 +27,14 @@ pub fn read(source: Str) -> List<Bookmark> {
 
   // Most exports have one <DL> around all their entries, but Safari's and Pocket's don't.
   var has_list = false, has_term = false, has_outer_list = false
-  while html_layout.next_tag(source, at) is some(start) {
+  while html_tags.next_tag(source, at) is some(start) {
     at = start + 1
     if source[start..].starts_with("<!--") {
       at = html_layout.comment_end(source, at) else fail cut_short("a comment")
       continue
     }
 
-    mark = html_layout.mark_at(source, start) else continue
+    mark = html_tags.mark_at(source, start) else continue
     if ends_link(mark) and open.take() is some(link) { bookmarks.push(link.finish(source)) }
 
     match mark {
@@ -80,8 +82,8 @@ fn is_html(source: Str) -> Bool {
 // Whether a file is an ordinary page, and not an export, which may have unescaped notes.
 fn is_web_page(source: Str) -> Bool {
   if source.contains(doctype) { return false }
-  list = source[(html_layout.find_mark(source, 0, :list) else return false)..]
-  not html_layout.is_before_paragraph(list)
+  list = source[(html_tags.find_mark(source, 0, :list) else return false)..]
+  not html_tags.is_before_paragraph(list)
     and (list.starts_with("<dl") or first_tag(source) == "html")
 }
 
@@ -117,7 +119,7 @@ fn read_link(source: Str, offset: Size, is_page: Bool, edit at: Size) -> OpenLin
   (_, size) = read_tag(source[offset..]) else fail problem(source, offset, never_closed)
   from = offset + size
   written_tag = source[offset..from]
-  (tag, _) = read_tag(html_layout.escape_bare_ampersands(written_tag))
+  (tag, _) = read_tag(html_text.escape_bare_ampersands(written_tag))
     else panic("escaping an & doesn't change where a tag ends")
   lead = html_layout.lead_of(source, offset)
   at = html_layout.title_end(source, from, lead, is_page)
@@ -136,7 +138,7 @@ fn read_tag(text: Str) -> (html.Tag, Size)? {
 // Reads the note whose <DD> has begun before `at`, and moves `at` past it.
 fn OpenLink.read_note(edit self, source: Str, is_page: Bool, edit at: Size) {
   end = html_layout.note_end(source, at, @lead, is_page)
-  @note.add(html_layout.plain_text(source[at..end].cut('>').1 else ""))
+  @note.add(html_text.plain_text(source[at..end].cut('>').1 else ""))
   at = end
 }
 
@@ -155,7 +157,7 @@ fn OpenLink.finish(self, source: Str) -> Bookmark {
 
   entry = Entry {
     address: @tag.get("href") else "",
-    title: html_layout.plain_text(@title),
+    title: html_text.plain_text(@title),
     note: @note,
     saved,
     tags: (@tag.get("tags") else "").split(',').list(),

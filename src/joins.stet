@@ -3,7 +3,7 @@
 // The first may be cut short anywhere, so this goes by the text and not by the file's structure. A
 // title or a note can mention a doctype or hold some JSON, so neither is enough by itself.
 import html
-import ./html_layout
+import ./html_tags
 
 pub fn has_second_export(contents: [u8], is_json: Bool) -> Bool {
   if contents.utf8() is some(text) { return is_joined(text, is_json) }
@@ -35,12 +35,12 @@ fn entries_start(text: Str) -> Size {
 // file's own, which is over by `from`.
 fn has_later_export(text: Str, from: Size) -> Bool {
   var at: Size = 0, has_doctype = false
-  while html_layout.next_tag(text, at) is some(start) {
+  while html_tags.next_tag(text, at) is some(start) {
     at = start + 1
 
     // These are nearly all of an export's tags, and it's slow to copy their names.
     if text[at..].first_bytes(2) is "DT" | "A " | "/A" | "DD" { continue }
-    name = html_layout.tag_name(text[start..]) else continue
+    name = html_tags.tag_name(text[start..]) else continue
     if name is "/dl" | "/ul" | "/ol" | "/html" {
       at = text.size - skip_closing(text[start..]).size
       if starts_export(text[at..]) and not is_embedded(text, at) { return true }
@@ -61,7 +61,7 @@ fn has_start_after_json(text: Str) -> Bool {
   var rest = text
   while rest.cut(']').1 is some(after) {
     rest = skip_blanks(after)
-    if starts_export(rest) or html_layout.mark_at(rest, 0) == :list { return true }
+    if starts_export(rest) or html_tags.mark_at(rest, 0) == :list { return true }
   }
 
   false
@@ -77,12 +77,12 @@ fn starts_export(text: Str) -> Bool {
 
 // A doctype or <html> that's only mentioned has words, an end tag or the next entry after it.
 fn starts_page(text: Str) -> Bool {
-  if html_layout.tag_name(text) is not some("!doctype" | "html") { return false }
+  if html_tags.tag_name(text) is not some("!doctype" | "html") { return false }
   next = (text.cut('>').1 else "").trim_start()
   next.is_empty()
     or (next.starts_with("<")
       and not next.starts_with("</")
-      and html_layout.mark_at(next, 0) is not some(:term | :note))
+      and html_tags.mark_at(next, 0) is not some(:term | :note))
 }
 
 // Whether the file ends as Pinboard's export does, and one begins somewhere after the file does.
@@ -117,12 +117,12 @@ fn leads_to_list(text: Str, first: Str) -> Bool {
     (words, _) = rest.cut('<')
     rest = rest[words.size..]
     if rest.is_empty() { return has_list and words.is_blank() }
-    if html_layout.closed_comment(rest) is some(comment) and words.is_blank() {
+    if html_tags.closed_comment(rest) is some(comment) and words.is_blank() {
       rest = rest[comment.size..]
       continue
     }
 
-    name = html_layout.tag_name(rest) else return false
+    name = html_tags.tag_name(rest) else return false
     if not words.is_blank() and name is not "/title" | "/h1" | "/style" { return false }
 
     // A link's title, a folder's name and a picture's <title> aren't a header's. If the first tag
@@ -142,8 +142,8 @@ fn is_embedded(text: Str, at: Size) -> Bool { is_in_list(text, at) or is_in_attr
 fn is_in_list(text: Str, at: Size) -> Bool {
   text[at..].starts_with("<")
     and not text[at..].starts_with_no_case_ascii("<!DOCTYPE NETSCAPE")
-    and html_layout.find_mark(text, at, :page_end) is some(end)
-    and html_layout.find_last_mark(text[end..], :list_end) is not none
+    and html_tags.find_mark(text, at, :page_end) is some(end)
+    and html_tags.find_last_mark(text[end..], :list_end) is not none
 }
 
 fn is_in_attribute(text: Str, at: Size) -> Bool {
@@ -158,9 +158,9 @@ fn is_in_attribute(text: Str, at: Size) -> Bool {
 fn skip_closing(text: Str) -> Str {
   var rest = text
   loop {
-    if html_layout.closed_comment(rest) is some(comment) {
+    if html_tags.closed_comment(rest) is some(comment) {
       rest = skip_blanks(rest[comment.size..])
-    } else if html_layout.tag_name(rest) is some(name) and (name == "p" or name.starts_with("/")) {
+    } else if html_tags.tag_name(rest) is some(name) and (name == "p" or name.starts_with("/")) {
       rest = skip_blanks(rest.cut('>').1 else "")
     } else {
       return rest
