@@ -5,8 +5,8 @@
 // or `<!--`. So this looks only for the few tags that give the file its shape.
 import html
 import ./html_tags {
-  Mark, closed_comment, find_last_mark, find_mark, is_before_paragraph, last_tag, mark_at, next_tag,
-  tag_name,
+  Mark, after_tag, closed_comment, find_last_mark, find_mark, is_before_paragraph, last_tag,
+  mark_at, next_tag, tag_name,
 }
 
 // Returns the tag that introduces an entry at `at`. Browsers write <DT>, and Pocket writes <li>.
@@ -67,7 +67,7 @@ pub fn title_end(source: Str, from: Size, lead: Mark?, is_page: Bool) -> Size {
   }
 
   while find_mark(text, end + 1, :link_end) is some(later) {
-    between = (text[end..later].cut('>').1 else "").trim_start()
+    between = after_tag(text[end..later]).trim_start()
     if text[end..later].find_in(ascii_set("\r\n")) is not none { break }
     if mark_at(between, 0) is some(:note | :list_end) { break }
     if between.lower_ascii().contains(if lead == :item { "</li>" } else { "</dt>" }) { break }
@@ -151,7 +151,7 @@ fn is_separator(tag: Str) -> Bool {
 fn is_laid_out_as_end(text: Str, at: Size) -> Bool {
   before = text[..at].trim_end_chars(indent)
   starts_line = before.ends_with("\n") or before.ends_with("\r")
-  after = text[at..].cut('>').1 else ""
+  after = after_tag(text[at..])
   if not is_before_paragraph(text[at..]) {
     ends_note = before.last_bytes("</dd>".size).equals_no_case_ascii("</dd>")
     return (starts_line or ends_note) and after.trim_start().starts_with("<")

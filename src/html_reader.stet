@@ -138,7 +138,7 @@ fn read_tag(text: Str) -> (html.Tag, Size)? {
 // Reads the note whose <DD> has begun before `at`, and moves `at` past it.
 fn OpenLink.read_note(edit self, source: Str, is_page: Bool, edit at: Size) {
   end = html_layout.note_end(source, at, @lead, is_page)
-  @note.add(html_text.plain_text(source[at..end].cut('>').1 else ""))
+  @note.add(html_text.plain_text(html_tags.after_tag(source[at..end])))
   at = end
 }
 

@@ -50,10 +50,12 @@ pub fn last_tag(text: Str) -> Size? {
   if text.trim_end().ends_with(">") { text.find_last('<') } else { none }
 }
 
+// Returns what follows the tag that has begun at or just before the start of `text`. That's nothing
+// if the tag is never closed.
+pub fn after_tag(text: Str) -> Str { text.cut('>').1 else "" }
+
 // Whether the tag that `text` starts with has a <p> after it, as exporters write their lists' tags.
-pub fn is_before_paragraph(text: Str) -> Bool {
-  text.cut('>').1 is some(after) and after.starts_with_no_case_ascii("<p>")
-}
+pub fn is_before_paragraph(text: Str) -> Bool { after_tag(text).starts_with_no_case_ascii("<p>") }
 
 // Returns the comment that `text` starts with, if it's closed before another is opened.
 pub fn closed_comment(text: Str) -> Str? {

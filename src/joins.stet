@@ -78,7 +78,7 @@ fn starts_export(text: Str) -> Bool {
 // A doctype or <html> that's only mentioned has words, an end tag or the next entry after it.
 fn starts_page(text: Str) -> Bool {
   if html_tags.tag_name(text) is not some("!doctype" | "html") { return false }
-  next = (text.cut('>').1 else "").trim_start()
+  next = html_tags.after_tag(text).trim_start()
   next.is_empty()
     or (next.starts_with("<")
       and not next.starts_with("</")
@@ -112,7 +112,7 @@ fn json_start(text: Str) -> Text { text.first_bytes(64).words().list().join("") 
 // Whether the tags in `text` lead through a list or a page's heading to an entry, with no words
 // but the page's title. `first` is the name of the tag that has begun just before `text`.
 fn leads_to_list(text: Str, first: Str) -> Bool {
-  var rest = text.cut('>').1 else "", has_list = false, has_heading = false
+  var rest = html_tags.after_tag(text), has_list = false, has_heading = false
   loop {
     (words, _) = rest.cut('<')
     rest = rest[words.size..]
@@ -131,7 +131,7 @@ fn leads_to_list(text: Str, first: Str) -> Bool {
     if name is "a" | "h3" { return has_list or (has_heading and name == "h3") }
     if name is "dl" | "ul" | "ol" { has_list = true }
     if name == "/h1" { has_heading = true }
-    rest = rest.cut('>').1 else ""
+    rest = html_tags.after_tag(rest)
   }
 }
 
@@ -161,7 +161,7 @@ fn skip_closing(text: Str) -> Str {
     if html_tags.closed_comment(rest) is some(comment) {
       rest = skip_blanks(rest[comment.size..])
     } else if html_tags.tag_name(rest) is some(name) and (name == "p" or name.starts_with("/")) {
-      rest = skip_blanks(rest.cut('>').1 else "")
+      rest = skip_blanks(html_tags.after_tag(rest))
     } else {
       return rest
     }
