@@ -9,6 +9,22 @@ import ./html_tags {
   mark_at, next_tag, tag_name,
 }
 
+// A bookmark file. An ordinary web page's markup means what it says, but an export may have
+// unescaped notes.
+pub data Document { source: Str, is_page: Bool }
+
+// Where a link is, and all else that it takes to find the end of its title and its note.
+pub type LinkPlace { pub readonly document: Document, pub readonly offset: Size, lead: Mark? }
+
+pub fn Document.link_at(self, offset: Size) -> LinkPlace {
+  LinkPlace { document: self, offset, lead: lead_of(@source, offset) }
+}
+
+// Returns the file's text up to the link or folder that comes next after `from`.
+fn LinkPlace.up_to_next_entry(self, from: Size) -> Str {
+  @document.source[..next_entry(@document.source, from, @lead)]
+}
+
 // Returns the tag that introduces an entry at `at`. Browsers write <DT>, and Pocket writes <li>.
 pub fn lead_of(source: Str, at: Size) -> Mark? { mark_at(source, try find_lead(source[..at])) }
 
@@ -60,17 +76,17 @@ pub fn has_details(tag: html.Tag) -> Bool { detail_names.any(name => tag.get(nam
 
 // Returns where the title that begins at `from` ends. That's at the last </A> on the line that has
 // the first, since a title can hold links of its own, unless its entry ends sooner.
-pub fn title_end(source: Str, from: Size, lead: Mark?, is_page: Bool) -> Size {
-  text = source[..next_entry(source, from, lead)]
+pub fn LinkPlace.title_end(self, from: Size) -> Size {
+  text = @up_to_next_entry(from)
   var end = find_mark(text, from, :link_end) else {
-    return find_mark(text, from, :note) else note_end(source, from, lead, is_page)
+    return find_mark(text, from, :note) else @note_end(from)
   }
 
   while find_mark(text, end + 1, :link_end) is some(later) {
     between = after_tag(text[end..later]).trim_start()
     if text[end..later].find_in(ascii_set("\r\n")) is not none { break }
     if mark_at(between, 0) is some(:note | :list_end) { break }
-    if between.lower_ascii().contains(if lead == :item { "</li>" } else { "</dt>" }) { break }
+    if between.lower_ascii().contains(if @lead == :item { "</li>" } else { "</dt>" }) { break }
     end = later
   }
 
@@ -80,9 +96,10 @@ pub fn title_end(source: Str, from: Size, lead: Mark?, is_page: Bool) -> Size {
 // Returns where the note that begins at `from` ends. That's where its list does, or else at the
 // tags that come before the next entry. The last note ends with the last list, or else with the
 // page.
-pub fn note_end(source: Str, from: Size, lead: Mark?, is_page: Bool) -> Size {
-  entry = next_entry(source, from, lead)
-  list_end = find_list_end(source[from..entry], is_page)
+pub fn LinkPlace.note_end(self, from: Size) -> Size {
+  source = @document.source
+  entry = @up_to_next_entry(from).size
+  list_end = @document.find_list_end(source[from..entry])
   end = list_end.map(size => from + size) else entry
   start = from + own_lists_end(source[from..end])
   var text = source[start..end]
@@ -105,7 +122,7 @@ pub fn note_end(source: Str, from: Size, lead: Mark?, is_page: Bool) -> Size {
 
 // Returns the position of the </DL> that closes a note's list, in the text up to the next entry. An
 // export's note can have an unescaped one, but a web page's markup means what it says.
-fn find_list_end(text: Str, is_page: Bool) -> Size? {
+fn Document.find_list_end(self, text: Str) -> Size? {
   if not text.contains("</") { return none }  // Most notes have no end tag at all.
 
   separators = separators_start(text)
@@ -121,7 +138,7 @@ fn find_list_end(text: Str, is_page: Bool) -> Size? {
       // The note may have left its own list open.
       if is_after_words and is_before_paragraph(text[start..]) { return start }
       open_lists -= 1
-    } else if is_page or is_after_words or is_laid_out_as_end(text, start) {
+    } else if @is_page or is_after_words or is_laid_out_as_end(text, start) {
       return start
     }
   }

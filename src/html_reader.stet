@@ -2,26 +2,19 @@
 import html
 import scan
 import ./entries { BadExport, Entry }
-import ./html_layout
+import ./html_layout { Document, LinkPlace }
 import ./html_tags { Mark }
 import ./html_text
 import ./link_quotes
 import ./links { Bookmark }
 
 // A link whose note may be still to come. Its title is as it was written.
-type OpenLink {
-  tag: html.Tag,
-  written_tag: Str,
-  offset: Size,
-  lead: Mark?,
-  title: Str,
-  note: Text = "",
-}
+type OpenLink { place: LinkPlace, tag: html.Tag, written_tag: Str, title: Str, note: Text = "" }
 
 pub fn read(source: Str) -> List<Bookmark> {
   if not is_html(source) { fail not_an_export() }
 
-  is_page = is_web_page(source)
+  document = Document { source, is_page: is_web_page(source) }
   var bookmarks = List<Bookmark>(), open: OpenLink? = none
   var at: Size = 0, open_lists = 0, open_item_lists = 0, is_page_open = first_tag(source) == "html"
 
@@ -35,11 +28,11 @@ pub fn read(source: Str) -> List<Bookmark> {
     }
 
     mark = html_tags.mark_at(source, start) else continue
-    if ends_link(mark) and open.take() is some(link) { bookmarks.push(link.finish(source)) }
+    if ends_link(mark) and open.take() is some(link) { bookmarks.push(link.finish()) }
 
     match mark {
-      :link => open = read_link(source, start, is_page, edit at)
-      :note => if edit open is some(link) { link.read_note(source, is_page, edit at) }
+      :link => open = read_link(document.link_at(start), edit at)
+      :note => if edit open is some(link) { link.read_note(edit at) }
       :heading => if html_layout.lead_of(source, start) == :term {
         at = html_layout.heading_end(source, at)
       }
@@ -62,7 +55,7 @@ pub fn read(source: Str) -> List<Bookmark> {
     }
   }
 
-  if open is some(link) { bookmarks.push(link.finish(source)) }
+  if open is some(link) { bookmarks.push(link.finish()) }
 
   // Converting the first half of a download would lose the other half without a word.
   if open_lists > 0 { fail cut_short("a <DL> list") }
@@ -114,16 +107,16 @@ fn cut_short(part: Str) -> BadExport {
 
 fn ends_link(mark: Mark) -> Bool { mark is :link | :term | :heading | :list | :list_end }
 
-// Reads the tag at `offset` and the title after it, and moves `at` past them.
-fn read_link(source: Str, offset: Size, is_page: Bool, edit at: Size) -> OpenLink {
-  (_, size) = read_tag(source[offset..]) else fail problem(source, offset, never_closed)
-  from = offset + size
-  written_tag = source[offset..from]
+// Reads the tag at `place` and the title after it, and moves `at` past them.
+fn read_link(place: LinkPlace, edit at: Size) -> OpenLink {
+  source = place.document.source
+  (_, size) = read_tag(source[place.offset..]) else fail problem(place, never_closed)
+  from = place.offset + size
+  written_tag = source[place.offset..from]
   (tag, _) = read_tag(html_text.escape_bare_ampersands(written_tag))
     else panic("escaping an & doesn't change where a tag ends")
-  lead = html_layout.lead_of(source, offset)
-  at = html_layout.title_end(source, from, lead, is_page)
-  OpenLink { tag, written_tag, offset, lead, title: source[from..at] }
+  at = place.title_end(from)
+  OpenLink { place, tag, written_tag, title: source[from..at] }
 }
 
 const never_closed = "it's cut short or has a stray quote: an <A> tag is never closed"
@@ -136,24 +129,22 @@ fn read_tag(text: Str) -> (html.Tag, Size)? {
 }
 
 // Reads the note whose <DD> has begun before `at`, and moves `at` past it.
-fn OpenLink.read_note(edit self, source: Str, is_page: Bool, edit at: Size) {
-  end = html_layout.note_end(source, at, @lead, is_page)
-  @note.add(html_text.plain_text(html_tags.after_tag(source[at..end])))
+fn OpenLink.read_note(edit self, edit at: Size) {
+  end = @place.note_end(at)
+  @note.add(html_text.plain_text(html_tags.after_tag(@place.document.source[at..end])))
   at = end
 }
 
-fn OpenLink.finish(self, source: Str) -> Bookmark {
+fn OpenLink.finish(self) -> Bookmark {
   // Reading on would cut the address short, or drop tags without reporting them.
   if link_quotes.has_stray(@written_tag, @title) {
-    fail problem(source, @offset, "a link has a stray quote in its address or its tags")
+    fail problem(@place, "a link has a stray quote in its address or its tags")
   }
 
   // Pocket calls the date TIME_ADDED.
   date = (@tag.get("add_date") else @tag.get("time_added") else "").trim()
   saved = parse_date(date)
-  if saved is none and date != "" {
-    fail problem(source, @offset, "\"{date}\" isn't a Unix time")
-  }
+  if saved is none and date != "" { fail problem(@place, "\"{date}\" isn't a Unix time") }
 
   entry = Entry {
     address: @tag.get("href") else "",
@@ -163,11 +154,12 @@ fn OpenLink.finish(self, source: Str) -> Bookmark {
     tags: (@tag.get("tags") else "").split(',').list(),
   }
 
-  entry.bookmark() else fail problem(source, @offset, "a link has no address")
+  entry.bookmark() else fail problem(@place, "a link has no address")
 }
 
-fn problem(source: Str, offset: Size, message: Str) -> BadExport {
-  BadExport { message: "line {scan.position(source, offset).line}: {message}" }
+fn problem(place: LinkPlace, message: Str) -> BadExport {
+  line = scan.position(place.document.source, place.offset).line
+  BadExport { message: "line {line}: {message}" }
 }
 
 const seconds_until_year_10000 = 253_402_300_800
