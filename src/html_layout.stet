@@ -3,6 +3,8 @@
 // Some exporters don't escape these, so they can hold any markup, complete or not. A tokenizer
 // would take a link in a note for a bookmark, and would skip all the links after a stray `<script>`
 // or `<!--`. So this looks only for the few tags that give the file its shape.
+part note_ends
+
 import html
 import ./html_tags {
   Mark, after_tag, closed_comment, find_last_mark, find_mark, is_before_paragraph, last_tag,
@@ -91,115 +93,6 @@ pub fn LinkPlace.title_end(self, from: Size) -> Size {
   }
 
   end
-}
-
-// Returns where the note that begins at `from` ends. That's where its list does, or else at the
-// tags that come before the next entry. The last note ends with the last list, or else with the
-// page.
-pub fn LinkPlace.note_end(self, from: Size) -> Size {
-  source = @document.source
-  entry = @up_to_next_entry(from).size
-  list_end = @document.find_list_end(source[from..entry])
-  end = list_end.map(size => from + size) else entry
-  start = from + own_lists_end(source[from..end])
-  var text = source[start..end]
-  if end == source.size {
-    text =
-      text[..find_last_mark(text, :list_end) else find_last_mark(text, :page_end) else text.size]
-  } else if end == entry {
-    text = text[..find_lead(text) else text.size]
-
-    // This opens a list of the file's. In the note, its end would hide that the file is cut short.
-    text = text.trim_end().trim_suffix("<DL><p>")
-  }
-
-  while last_tag(text) is some(at) and is_between_entries(text[at..].trim_end()) {
-    text = text[..at]
-  }
-
-  start + text.size
-}
-
-// Returns the position of the </DL> that closes a note's list, in the text up to the next entry. An
-// export's note can have an unescaped one, but a web page's markup means what it says.
-fn Document.find_list_end(self, text: Str) -> Size? {
-  if not text.contains("</") { return none }  // Most notes have no end tag at all.
-
-  separators = separators_start(text)
-  var at: Size = 0, open_lists = 0
-  while next_tag(text, at) is some(start) {
-    at = start + (closed_comment(text[start..])?.size else 1)
-    mark = mark_at(text, start)
-    if mark == :list { open_lists += 1 }
-    if mark != :list_end { continue }
-
-    is_after_words = start >= separators
-    if open_lists > 0 {
-      // The note may have left its own list open.
-      if is_after_words and is_before_paragraph(text[start..]) { return start }
-      open_lists -= 1
-    } else if @is_page or is_after_words or is_laid_out_as_end(text, start) {
-      return start
-    }
-  }
-
-  none
-}
-
-// Returns where the comments and the tags that can separate entries begin, at the end of `text`.
-fn separators_start(text: Str) -> Size {
-  var rest = text[..find_lead(text) else text.size].trim_end()
-  loop {
-    if rest.ends_with("-->") and rest.cut_last_text("<!--") is (before, some(_)) {
-      rest = before.trim_end()
-    } else if last_tag(rest) is some(at) and is_separator(rest[at..]) {
-      rest = rest[..at].trim_end()
-    } else {
-      return rest.size
-    }
-  }
-}
-
-fn is_separator(tag: Str) -> Bool {
-  is_between_entries(tag) or (tag_name(tag) is some("hr" | "br") and tag.count(">") == 1)
-}
-
-// Whether the </DL> at `at` is written as a file's own is, and not as part of a sentence.
-fn is_laid_out_as_end(text: Str, at: Size) -> Bool {
-  before = text[..at].trim_end_chars(indent)
-  starts_line = before.ends_with("\n") or before.ends_with("\r")
-  after = after_tag(text[at..])
-  if not is_before_paragraph(text[at..]) {
-    ends_note = before.last_bytes("</dd>".size).equals_no_case_ascii("</dd>")
-    return (starts_line or ends_note) and after.trim_start().starts_with("<")
-  }
-
-  rest = after["<p>".size..].trim_start_chars(indent)
-  rest.trim_start().starts_with("<") or (starts_line and rest.first_bytes(1) is "\r" | "\n")
-}
-
-const indent = ascii_set(" \t")
-
-// Returns the end of the last list that a note both opens and closes. A note may also leave one
-// open, so a </DL> in capitals or with a <p> after it, as exporters write them, is never its own.
-fn own_lists_end(note: Str) -> Size {
-  var at: Size = 0, end: Size = 0, open_lists = 0
-  while next_tag(note, at) is some(start) {
-    at = start + 1
-    if mark_at(note, start) == :list { open_lists += 1 }
-    after = note[start..].strip_prefix("</dl>") else continue
-    if open_lists > 0 and not after.starts_with("<p>") {
-      open_lists -= 1
-      end = note.size - after.size
-    }
-  }
-
-  end
-}
-
-fn is_between_entries(tag: Str) -> Bool {
-  tag.lower_ascii() is "<dt>" | "</dt>" | "</dd>" | "</dl>" | "<p>" | "</p>" | "<hr>"
-    or (tag.starts_with("<!--") and tag.ends_with("-->"))
 }
 
 // Returns where a folder's name and description end, which is where its list begins.
