@@ -7,8 +7,8 @@ part note_ends
 
 import html
 import ./html_tags {
-  Mark, after_tag, closed_comment, find_last_mark, find_mark, is_before_paragraph, last_tag,
-  mark_at, next_tag, tag_name,
+  Mark, after_tag, find_last_mark, find_mark, is_before_paragraph, last_tag, mark_at, next_tag,
+  sure_comment, tag_name,
 }
 
 // A bookmark file. An ordinary web page's markup means what it says, but an export may have
@@ -101,9 +101,13 @@ pub fn heading_end(source: Str, from: Size) -> Size {
   from + (find_last_mark(text, :list) else 0)
 }
 
-// Returns where the comment that has begun before `from` ends, or none if it's never closed. One
-// that runs past an </A> and into the next entry was left open in a title, and ends with that.
-pub fn comment_end(source: Str, from: Size) -> Size? {
+// Returns where reading goes on after a comment between entries, which has begun before `from`.
+// Returns none if it's never closed.
+//
+// Unlike one in a note (see `sure_comment`), this is the file's own markup, so it runs to the next
+// `-->` as it does in a browser. But one that runs past an </A> and into the next entry was left
+// open in a title, and ends with that.
+pub fn skip_comment(source: Str, from: Size) -> Size? {
   comment = source[..from + try source[from..].find_bytes("-->")]
   entry = next_entry(comment, from, :term)
   if entry == comment.size { return comment.size }

@@ -23,7 +23,7 @@ pub fn read(source: Str) -> List<Bookmark> {
   while html_tags.next_tag(source, at) is some(start) {
     at = start + 1
     if source[start..].starts_with("<!--") {
-      at = html_layout.comment_end(source, at) else fail cut_short("a comment")
+      at = html_layout.skip_comment(source, at) else fail cut_short("a comment")
       continue
     }
 

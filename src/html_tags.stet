@@ -57,8 +57,9 @@ pub fn after_tag(text: Str) -> Str { text.cut('>').1 else "" }
 // Whether the tag that `text` starts with has a <p> after it, as exporters write their lists' tags.
 pub fn is_before_paragraph(text: Str) -> Bool { after_tag(text).starts_with_no_case_ascii("<p>") }
 
-// Returns the comment that `text` starts with, if it's closed before another is opened.
-pub fn closed_comment(text: Str) -> Str? {
+// Returns the comment that `text` starts with, where a `<!--` may be just words, as in a note, or
+// may have been cut short. So it only counts if it's closed before another is opened.
+pub fn sure_comment(text: Str) -> Str? {
   inside = (try text.strip_prefix("<!--")).cut_text("<!--").0
   text[.."<!---->".size + try inside.find_bytes("-->")]
 }

@@ -117,7 +117,7 @@ fn leads_to_list(text: Str, first: Str) -> Bool {
     (words, _) = rest.cut('<')
     rest = rest[words.size..]
     if rest.is_empty() { return has_list and words.is_blank() }
-    if html_tags.closed_comment(rest) is some(comment) and words.is_blank() {
+    if html_tags.sure_comment(rest) is some(comment) and words.is_blank() {
       rest = rest[comment.size..]
       continue
     }
@@ -158,7 +158,7 @@ fn is_in_attribute(text: Str, at: Size) -> Bool {
 fn skip_closing(text: Str) -> Str {
   var rest = text
   loop {
-    if html_tags.closed_comment(rest) is some(comment) {
+    if html_tags.sure_comment(rest) is some(comment) {
       rest = skip_blanks(rest[comment.size..])
     } else if html_tags.tag_name(rest) is some(name) and (name == "p" or name.starts_with("/")) {
       rest = skip_blanks(html_tags.after_tag(rest))

@@ -77,7 +77,7 @@ data ListEnd { at: Size, is_own: Bool }
 fn list_ends(text: Str, skips_comments: Bool, can_be_own: fn(Size) -> Bool) -> List<ListEnd> {
   var ends = List<ListEnd>(), at: Size = 0, open_lists = 0
   while next_tag(text, at) is some(start) {
-    comment = if skips_comments { closed_comment(text[start..]) } else { none }
+    comment = if skips_comments { sure_comment(text[start..]) } else { none }
     at = start + (comment?.size else 1)
     mark = mark_at(text, start)
     if mark == :list { open_lists += 1 }

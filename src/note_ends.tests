@@ -24,3 +24,11 @@ test "a note's last </dl> is only kept if it's surely the note's own" {
 test "a list in a note's comment doesn't hide a cut just after it" {
   expect html_reader.read("<DL><DT><A HREF=a>A</A><DD><!-- <dl></dl> -->") fails BadExport { .. }
 }
+
+test "a second <!-- is part of a comment between entries, but shows that a note's was just words" {
+  comment = "<!-- x\n</DL><p>\n<!-- y -->"
+  start = "<DL><p>\n<DT><A HREF=a>A</A>\n"
+  expect html_reader.read("{start}{comment}<DT><A HREF=b>B</A></DL>").size == 2
+  expect html_reader.read("{start}{comment}") fails BadExport { .. }
+  expect note_before_link(comment) == "<!-- x"
+}
