@@ -1,6 +1,7 @@
 // Reads the bookmark file that browsers and most bookmarking services export (Netscape's format).
 import html
 import scan
+import ./cuts { OpenTags }
 import ./entries { BadExport, Entry }
 import ./html_layout { Document, LinkPlace }
 import ./html_tags { Mark }
@@ -15,11 +16,8 @@ pub fn read(source: Str) -> List<Bookmark> {
   if not is_html(source) { fail not_an_export() }
 
   document = Document { source, is_page: is_web_page(source) }
-  var bookmarks = List<Bookmark>(), open: OpenLink? = none
-  var at: Size = 0, open_lists = 0, open_item_lists = 0, is_page_open = first_tag(source) == "html"
-
-  // Most exports have one <DL> around all their entries, but Safari's and Pocket's don't.
-  var has_list = false, has_term = false, has_outer_list = false
+  var bookmarks = List<Bookmark>(), open: OpenLink? = none, at: Size = 0
+  var open_tags = OpenTags(starts_as_page: first_tag(source) == "html")
   while html_tags.next_tag(source, at) is some(start) {
     at = start + 1
     if source[start..].starts_with("<!--") {
@@ -28,6 +26,7 @@ pub fn read(source: Str) -> List<Bookmark> {
     }
 
     mark = html_tags.mark_at(source, start) else continue
+    open_tags.add(mark)
     if ends_link(mark) and open.take() is some(link) { bookmarks.push(link.finish()) }
 
     match mark {
@@ -36,33 +35,13 @@ pub fn read(source: Str) -> List<Bookmark> {
       :heading => if html_layout.lead_of(source, start) == :term {
         at = html_layout.heading_end(source, at)
       }
-      :list => {
-        open_lists += 1
-        has_list = true
-        if not has_term { has_outer_list = true }
-      }
-      :list_end => open_lists -= 1
-      :item_list => open_item_lists += 1
-      :item_list_end => open_item_lists -= 1
-      :page_end => is_page_open = false
-      :term => {
-        has_term = true
-
-        // A note that ends with a stray </dl> seems to close a list. This shows that one is open.
-        if has_outer_list { open_lists = max(open_lists, 1) }
-      }
-      :item | :link_end => {}
+      else => {}
     }
   }
 
   if open is some(link) { bookmarks.push(link.finish()) }
-
-  // Converting the first half of a download would lose the other half without a word.
-  if open_lists > 0 { fail cut_short("a <DL> list") }
-  if open_item_lists > 0 and not has_list { fail cut_short("a <ul> or <ol> list") }
-  if is_page_open and not has_outer_list { fail cut_short("its <html> tag") }
-
-  if not has_list and bookmarks.is_empty() { fail not_an_export() }
+  if open_tags.unclosed() is some(part) { fail cut_short(part) }
+  if bookmarks.is_empty() and not open_tags.has_seen_list() { fail not_an_export() }
 
   bookmarks
 }
