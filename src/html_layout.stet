@@ -8,7 +8,7 @@ part note_ends
 import html
 import ./html_tags {
   Mark, after_tag, find_last_mark, find_mark, is_before_paragraph, last_tag, mark_at, next_tag,
-  sure_comment, tag_name,
+  sure_comment,
 }
 
 // A bookmark file. An ordinary web page's markup means what it says, but an export may have
@@ -33,12 +33,8 @@ pub fn lead_of(source: Str, at: Size) -> Mark? { mark_at(source, try find_lead(s
 // Returns the position of the <DT> or <li> that `text` ends with, but for formatting and icons.
 fn find_lead(text: Str) -> Size? {
   var at = try last_tag(text)
-  while is_decoration(try tag_name(text[at..])) { at = try last_tag(text[..at]) }
+  while mark_at(text, at) == :decoration { at = try last_tag(text[..at]) }
   if mark_at(text, at) is some(:term | :item) { at } else { none }
-}
-
-fn is_decoration(name: Str) -> Bool {
-  name is "b" | "strong" | "i" | "em" | "span" | "font" | "img"
 }
 
 // Returns where the next link or folder begins, in text that follows a link whose lead is `lead`.

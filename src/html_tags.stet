@@ -1,37 +1,61 @@
 // Finds tags in text that may not be sound HTML. Each is judged by itself, so that a stray
 // `<script>`, `<!--` or quote can't hide those after it, as it would from a tokenizer.
 
-// The start of a tag that can be part of the file's shape.
+// The kinds of tag that the readers tell apart.
 pub type Mark =
+  // Entries, and the lists that hold them
   | link
   | link_end
   | term
   | item
   | note
   | heading
+  | heading_end
   | list
   | list_end
   | item_list
   | item_list_end
+  // The page around them
+  | doctype
+  | page
   | page_end
+  | page_title_end
+  | page_heading_end
+  | style_end
+  | picture_end
+  // The rest
+  | paragraph
+  | line_break
+  | decoration
+  | other
 
-table mark_named(name: Str) -> Mark? {
+pub table mark_named(name: Str) -> Mark {
   "a"            => :link
   "/a"           => :link_end
   "dt"           => :term
   "li"           => :item
   "dd"           => :note
   "h3"           => :heading
+  "/h3"          => :heading_end
   "dl"           => :list
   "/dl"          => :list_end
   "ul" or "ol"   => :item_list
   "/ul" or "/ol" => :item_list_end
+  "!doctype"     => :doctype
+  "html"         => :page
   "/html"        => :page_end
-  else           => none
+  "/title"       => :page_title_end
+  "/h1"          => :page_heading_end
+  "/style"       => :style_end
+  "/svg"         => :picture_end
+  "p"            => :paragraph
+  "br" or "hr"   => :line_break
+  "b" or "strong" or "i" or "em" or "span" or "font" or "img" => :decoration
+  else           => :other
 }
 
 // Returns the name of the tag that `text` starts with, in lowercase. An end tag's has its slash.
-pub fn tag_name(text: Str) -> Text? {
+fn tag_name(text: Str) -> Text? {
   rest = try text.strip_prefix("<")
   start = if rest.starts_with("/") { 1 } else { 0 }
   end = start + try rest[start..].find_in(name_ends)
@@ -40,6 +64,7 @@ pub fn tag_name(text: Str) -> Text? {
 
 const name_ends = ascii_set(" \t\r\n/<>")
 
+// Returns none if no tag starts at `at`.
 pub fn mark_at(source: Str, at: Size) -> Mark? { mark_named(try tag_name(source[at..])) }
 
 // Returns the position of the first `<` at or after `from`.

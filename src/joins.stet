@@ -3,7 +3,7 @@
 // The first may be cut short anywhere, so this goes by the text and not by the file's structure. A
 // title or a note can mention a doctype or hold some JSON, so neither is enough by itself.
 import html
-import ./html_tags
+import ./html_tags { Mark, after_tag, mark_at, sure_comment }
 
 pub fn has_second_export(contents: [u8], is_json: Bool) -> Bool {
   if contents.utf8() is some(text) { return is_joined(text, is_json) }
@@ -25,7 +25,10 @@ fn is_joined(text: Str, is_json: Bool) -> Bool {
 fn entries_start(text: Str) -> Size {
   var tokens = html.tokenizer(text)
   while tokens.next() is some(token) {
-    if token is :start(tag) and tag.name is "dl" | "ul" | "ol" | "dt" | "a" { break }
+    if token is :start(tag)
+        and html_tags.mark_named(tag.name) is :list | :item_list | :term | :link {
+      break
+    }
   }
 
   tokens.position
@@ -40,17 +43,17 @@ fn has_later_export(text: Str, from: Size) -> Bool {
 
     // These are nearly all of an export's tags, and it's slow to copy their names.
     if text[at..].first_bytes(2) is "DT" | "A " | "/A" | "DD" { continue }
-    name = html_tags.tag_name(text[start..]) else continue
-    if name is "/dl" | "/ul" | "/ol" | "/html" {
+    mark = mark_at(text, start) else continue
+    if mark is :list_end | :item_list_end | :page_end {
       at = text.size - skip_closing(text[start..]).size
       if starts_export(text[at..]) and not is_embedded(text, at) { return true }
-    } else if name is "!doctype" | "html" | "/title" {
-      is_later = start >= from or (has_doctype and name == "!doctype")
-      if is_later and leads_to_list(text[at..], name) and not is_embedded(text, start) {
+    } else if mark is :doctype | :page | :page_title_end {
+      is_later = start >= from or (has_doctype and mark == :doctype)
+      if is_later and leads_to_list(text[at..], mark) and not is_embedded(text, start) {
         return true
       }
 
-      if name == "!doctype" { has_doctype = true }
+      if mark == :doctype { has_doctype = true }
     }
   }
 
@@ -61,7 +64,7 @@ fn has_start_after_json(text: Str) -> Bool {
   var rest = text
   while rest.cut(']').1 is some(after) {
     rest = skip_blanks(after)
-    if starts_export(rest) or html_tags.mark_at(rest, 0) == :list { return true }
+    if starts_export(rest) or mark_at(rest, 0) == :list { return true }
   }
 
   false
@@ -77,12 +80,12 @@ fn starts_export(text: Str) -> Bool {
 
 // A doctype or <html> that's only mentioned has words, an end tag or the next entry after it.
 fn starts_page(text: Str) -> Bool {
-  if html_tags.tag_name(text) is not some("!doctype" | "html") { return false }
-  next = html_tags.after_tag(text).trim_start()
+  if mark_at(text, 0) is not some(:doctype | :page) { return false }
+  next = after_tag(text).trim_start()
   next.is_empty()
     or (next.starts_with("<")
       and not next.starts_with("</")
-      and html_tags.mark_at(next, 0) is not some(:term | :note))
+      and mark_at(next, 0) is not some(:term | :note))
 }
 
 // Whether the file ends as Pinboard's export does, and one begins somewhere after the file does.
@@ -110,28 +113,29 @@ fn starts_posts(text: Str) -> Bool {
 fn json_start(text: Str) -> Text { text.first_bytes(64).words().list().join("") }
 
 // Whether the tags in `text` lead through a list or a page's heading to an entry, with no words
-// but the page's title. `first` is the name of the tag that has begun just before `text`.
-fn leads_to_list(text: Str, first: Str) -> Bool {
-  var rest = html_tags.after_tag(text), has_list = false, has_heading = false
+// but the page's title. `first` is the tag that has begun just before `text`.
+fn leads_to_list(text: Str, first: Mark) -> Bool {
+  var rest = after_tag(text), has_list = false, has_heading = false
   loop {
     (words, _) = rest.cut('<')
     rest = rest[words.size..]
     if rest.is_empty() { return has_list and words.is_blank() }
-    if html_tags.sure_comment(rest) is some(comment) and words.is_blank() {
+    if sure_comment(rest) is some(comment) and words.is_blank() {
       rest = rest[comment.size..]
       continue
     }
 
-    name = html_tags.tag_name(rest) else return false
-    if not words.is_blank() and name is not "/title" | "/h1" | "/style" { return false }
+    mark = mark_at(rest, 0) else return false
+    may_have_words = mark is :page_title_end | :page_heading_end | :style_end
+    if not words.is_blank() and not may_have_words { return false }
 
     // A link's title, a folder's name and a picture's <title> aren't a header's. If the first tag
     // comes again, the caller will look from there.
-    if name is "/a" | "/h3" | "/svg" or name == first { return false }
-    if name is "a" | "h3" { return has_list or (has_heading and name == "h3") }
-    if name is "dl" | "ul" | "ol" { has_list = true }
-    if name == "/h1" { has_heading = true }
-    rest = html_tags.after_tag(rest)
+    if mark is :link_end | :heading_end | :picture_end or mark == first { return false }
+    if mark is :link | :heading { return has_list or (has_heading and mark == :heading) }
+    if mark is :list | :item_list { has_list = true }
+    if mark == :page_heading_end { has_heading = true }
+    rest = after_tag(rest)
   }
 }
 
@@ -158,10 +162,10 @@ fn is_in_attribute(text: Str, at: Size) -> Bool {
 fn skip_closing(text: Str) -> Str {
   var rest = text
   loop {
-    if html_tags.sure_comment(rest) is some(comment) {
+    if sure_comment(rest) is some(comment) {
       rest = skip_blanks(rest[comment.size..])
-    } else if html_tags.tag_name(rest) is some(name) and (name == "p" or name.starts_with("/")) {
-      rest = skip_blanks(html_tags.after_tag(rest))
+    } else if mark_at(rest, 0) is some(mark) and (mark == :paragraph or rest.starts_with("</")) {
+      rest = skip_blanks(after_tag(rest))
     } else {
       return rest
     }

@@ -131,7 +131,7 @@ fn last_filler(text: Str) -> (Filler, Size)? {
     (if before.size == at { :plain_comment } else { :comment_with_markup }, before.size)
   } else if tag.lower_ascii() is "<dt>" | "</dt>" | "</dd>" | "</dl>" | "<p>" | "</p>" | "<hr>" {
     (:format_tag, at)
-  } else if tag_name(tag) is some("hr" | "br") and tag.count(">") == 1 {
+  } else if mark_at(tag, 0) == :line_break and tag.count(">") == 1 {
     (:other_break, at)
   } else {
     none
