@@ -7,15 +7,19 @@ import ./links { Bookmark }
 import ./pinboard_reader
 
 pub fn read(contents: [u8]) -> List<Bookmark> {
-  // JSON that parses is one export, whatever its notes hold.
-  if is_json(contents) {
-    return pinboard_reader.read(contents) catch e {
-      refuse_joined(contents)
-      fail e
-    }
-  }
+  if is_json(contents) { read_json(contents) } else { read_html(contents) }
+}
 
-  refuse_joined(contents)
+fn read_json(contents: [u8]) -> List<Bookmark> {
+  // JSON that parses is one export, whatever its notes hold.
+  pinboard_reader.read(contents) catch e {
+    fail if joins.has_export_after_json(contents) { second_export() } else { e }
+  }
+}
+
+fn read_html(contents: [u8]) -> List<Bookmark> {
+  if joins.has_export_after_html(contents) { fail second_export() }
+
   text = mime.decode_web_page_strict(contents, "text/html") catch _ {
     fail BadExport { message: "it isn't text in UTF-8, or in a character set that it names" }
   }
@@ -23,10 +27,8 @@ pub fn read(contents: [u8]) -> List<Bookmark> {
   html_reader.read(text)
 }
 
-fn refuse_joined(contents: [u8]) {
-  if joins.has_second_export(contents, is_json(contents)) {
-    fail BadExport { message: "it holds a second export, so please give the exports separately" }
-  }
+fn second_export() -> BadExport {
+  BadExport { message: "it holds a second export, so please give the exports separately" }
 }
 
 fn is_json(contents: [u8]) -> Bool {
