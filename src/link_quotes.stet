@@ -4,8 +4,8 @@
 // complaint. So this looks at the <A> tag as it was written.
 import ./html_layout
 
-// `quote` is empty if the value has none. An attribute is joined if there's no space before it.
-type Attribute { name: Str, value: Str, quote: Str, is_joined: Bool }
+// `quote` is empty if the value has none.
+type Attribute { name: Str, value: Str, quote: Str, follows_space: Bool }
 
 // `tag` is a whole <A> tag, and `title` is the text that seems to be its title.
 pub fn has_stray(tag: Str, title: Str) -> Bool {
@@ -25,18 +25,18 @@ pub fn has_stray(tag: Str, title: Str) -> Bool {
 // Reads the attribute that `rest` starts with, and moves `rest` past it.
 fn next_attribute(edit rest: Str) -> Attribute? {
   text = rest.trim_start()
-  is_joined = text.size == rest.size
+  follows_space = text.size < rest.size
   if text is "" | ">" { return none }
 
   name = text.cut_in(name_ends).0
   rest = text[name.size..]
   written = rest.trim_start().strip_prefix("=")?.trim_start()
-    else return Attribute { name, value: "", quote: "", is_joined }
+    else return Attribute { name, value: "", quote: "", follows_space }
 
   quote = if quotes.has(written.first_bytes(1)) { written[..1] } else { "" }
   value = if quote == "" { written.cut_in(value_ends).0 } else { written[1..].cut_text(quote).0 }
   rest = written[quote.size + value.size..].trim_prefix(quote)
-  Attribute { name, value, quote, is_joined }
+  Attribute { name, value, quote, follows_space }
 }
 
 const quotes: List<Text> = ["\"", "'"]
@@ -59,7 +59,7 @@ fn Attribute.is_sound(self, earlier: [Attribute]) -> Bool {
   }
 
   // A web page can have names such as (click), but only a plain one is trusted just after a quote.
-  @name != "" and @name.find_in(if @is_joined { not_plain } else { address_marks }) is none
+  @name != "" and @name.find_in(if @follows_space { address_marks } else { not_plain }) is none
 }
 
 const never_in_names = ascii_set("\"'<&")
