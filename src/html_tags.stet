@@ -29,7 +29,8 @@ pub type Mark =
   | decoration
   | other
 
-pub table mark_named(name: Str) -> Mark {
+// `name` is in lowercase.
+pub table mark_named(name: [u8]) -> Mark {
   "a"            => :link
   "/a"           => :link_end
   "dt"           => :term
@@ -54,18 +55,28 @@ pub table mark_named(name: Str) -> Mark {
   else           => :other
 }
 
-// Returns the name of the tag that `text` starts with, in lowercase. An end tag's has its slash.
-fn tag_name(text: Str) -> Text? {
+const longest_name = "!doctype".size  // the longest in that table
+
+// Returns the name of the tag that `text` starts with, as it's written. An end tag's has its slash.
+fn tag_name(text: Str) -> Str? {
   rest = try text.strip_prefix("<")
   start = if rest.starts_with("/") { 1 } else { 0 }
   end = start + try rest[start..].find_in(name_ends)
-  if rest[end] == '<' { none } else { rest[..end].lower_ascii() }
+  if rest[end] == '<' { none } else { rest[..end] }
 }
 
 const name_ends = ascii_set(" \t\r\n/<>")
 
 // Returns none if no tag starts at `at`.
-pub fn mark_at(source: Str, at: Size) -> Mark? { mark_named(try tag_name(source[at..])) }
+pub fn mark_at(source: Str, at: Size) -> Mark? {
+  name = try tag_name(source[at..])
+  if name.size > longest_name { return :other }
+
+  // This runs several times for each tag of a file, so it avoids making a Text.
+  var lowered = [u8(0); longest_name]
+  for i, byte in name.bytes { lowered[i] = byte.lower_ascii() }
+  mark_named(lowered[..name.size])
+}
 
 // Returns the position of the first `<` at or after `from`.
 pub fn next_tag(source: Str, from: Size) -> Size? { from + try source.bytes[from..].find('<') }

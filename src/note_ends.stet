@@ -36,59 +36,65 @@ fn trim_file_closing(text: Str) -> Str {
 }
 
 // Returns the position of the </DL> that closes a note's list, in the text up to the next entry.
-//
-// All that follows it is cut off the note, so the note gets the benefit of the doubt here. A list
-// that it opens is closed by any </DL> but a `</DL><p>` after its last words, and a tag in a
-// comment doesn't count.
 fn Document.find_list_end(self, text: Str) -> Size? {
   if not text.contains("</") { return none }  // Most notes have no end tag at all.
 
   words_end = trim_fillers(trim_lead(text), _ => true).size
-  ends = list_ends(
-    text,
-    skips_comments: true,
-    can_be_own: at => at < words_end or not is_before_paragraph(text[at..]),
-  )
 
   // In an export, a </DL> in the middle of a sentence is just part of that sentence.
-  ends.first_where(end => {
+  ListEnds { text, pairing: :generous(words_end) }.first_where(end => {
     not end.is_own and (@is_page or end.at >= words_end or is_laid_out_as_end(text, end.at))
   })?.at
 }
 
 // Returns the end of the last list that is surely the note's own, or 0 if there's none.
-//
-// Only tags are trimmed after it, so the file gets the benefit of the doubt here. The note may have
-// left a list open, so a </DL> in capitals or with a <p> after it, as exporters write them, isn't
-// its own. A list in a comment counts, since `trim_file_closing` would stop at its </dl> too.
 fn own_lists_end(note: Str) -> Size {
-  ends = list_ends(
-    note,
-    skips_comments: false,
-    can_be_own: at => note[at..].starts_with("</dl>") and not note[at..].starts_with("</dl><p>"),
-  )
-  if ends.last_where(end => end.is_own) is some(last) { last.at + "</dl>".size } else { 0 }
+  var last_end: Size = 0
+  for end in (ListEnds { text: note, pairing: :strict }) {
+    if end.is_own { last_end = end.at + "</dl>".size }
+  }
+
+  last_end
+}
+
+// How readily a </DL> is taken to close a list that the note opened. The note may have left that
+// list open, so the </DL> could be the file's.
+type Pairing =
+  // For finding where the note stops, since words would be lost if it stopped too soon. Only a
+  // `</DL><p>` after its last words is the file's, and a tag in a comment doesn't count.
+  | generous(words_end: Size)
+  // For trimming it, which only takes off tags. Any </DL> in capitals or with a <p> after it is the
+  // file's. A list in a comment counts, since `trim_file_closing` would stop at its </dl> too.
+  | strict
+
+fn Pairing.can_be_own(self, text: Str, at: Size) -> Bool {
+  match self {
+    :generous(words_end) => at < words_end or not is_before_paragraph(text[at..])
+    :strict => text[at..].starts_with("</dl>") and not text[at..].starts_with("</dl><p>")
+  }
 }
 
 // A </DL> in a note's text. It's the note's own if it closes a list that the note opened.
 data ListEnd { at: Size, is_own: Bool }
 
-// Pairs each </DL> with a <DL> that's open in `text`, if `can_be_own` accepts its position.
-fn list_ends(text: Str, skips_comments: Bool, can_be_own: fn(Size) -> Bool) -> List<ListEnd> {
-  var ends = List<ListEnd>(), at: Size = 0, open_lists = 0
-  while next_tag(text, at) is some(start) {
-    comment = if skips_comments { sure_comment(text[start..]) } else { none }
-    at = start + (comment?.size else 1)
-    mark = mark_at(text, start)
-    if mark == :list { open_lists += 1 }
-    if mark != :list_end { continue }
+type ListEnds { text: Str, pairing: Pairing, at: Size = 0, open_lists: Int = 0 }
 
-    is_own = open_lists > 0 and can_be_own(start)
-    if is_own { open_lists -= 1 }
-    ends.push(ListEnd { at: start, is_own })
+ListEnds is Iterator {
+  fn next(edit self) -> ListEnd? {
+    while next_tag(@text, @at) is some(start) {
+      skipped = if @pairing is :generous(_) { sure_comment(@text[start..]) } else { none }
+      @at = start + (skipped?.size else 1)
+      mark = mark_at(@text, start)
+      if mark == :list { @open_lists += 1 }
+      if mark != :list_end { continue }
+
+      is_own = @open_lists > 0 and @pairing.can_be_own(@text, start)
+      if is_own { @open_lists -= 1 }
+      return ListEnd { at: start, is_own }
+    }
+
+    none
   }
-
-  ends
 }
 
 // Whether the </DL> at `at` is written as a file's own is, and not as part of a sentence.
