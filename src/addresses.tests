@@ -1,3 +1,5 @@
+import ./samples { texts_of }
+
 expect tidy(" https://a.example/x\r\n\ty z\0 ") == "https://a.example/xy z%00"
 
 test "spellings that a browser doesn't tell apart have one key" {
@@ -47,7 +49,7 @@ test "a key is its own key" (rest: Text) {
   expect key(once) == once
 }
 
-const pieces: List<Text> = [
+const pieces: List<Str> = [
   "a", "A", "/", "?", "#", "%", "%25", "%23", "%2F", "|", "%7C", "^", "%5E", "\\", "%5C", ".", "+",
   "%2f", "g", "G", "2", "é", "%c3%A9", "<", "%3c",
 ]
@@ -69,14 +71,9 @@ fn request_for(ending: Str) -> List<(u8, Bool)> {
 }
 
 test "two endings share a key just if they ask a server for the same thing" {
-  var endings: List<Text> = [""]
-  for _ in 0..3 {
-    endings = endings.flat_map(start => pieces.map(piece => start + piece))
-  }
-
   // Each ending is compared with the first that has its key, and the first that has its request.
   var by_key = Map<Text, Text>(), by_request = Map<List<(u8, Bool)>, Text>()
-  for ending in endings {
+  for ending in texts_of(pieces, 3) {
     expect by_key.get_or_insert(key("https://a.example/{ending}"), ending)
       == by_request.get_or_insert(request_for(ending), ending)
   }

@@ -1,4 +1,5 @@
 import html/appearance
+import ./samples { texts_of }
 
 const firefox_export = """
   <!DOCTYPE NETSCAPE-Bookmark-file-1>
@@ -195,13 +196,7 @@ test "a stray quote is refused even if a > follows it" {
 
 test "a link with quotes in its address is refused, or else read with its date and tags" {
   details = each(`ADD_DATE="5" TAGS="t"`, `time_added="5" tags="t"`, `ID="1" TAGS="t" ADD_DATE="5"`)
-  pieces: List<Text> = ["", "\"", "'", ">", "<", "x", " ", "/"]
-  var endings: List<Text> = [""]
-  for _ in 0..4 {
-    endings = endings.flat_map(start => pieces.map(piece => start + piece))
-  }
-
-  for ending in endings {
+  for ending in texts_of(["\"", "'", ">", "<", "x", " ", "/"], 4) {
     address = "a:{ending};"
     links = read("<DL><DT><A HREF=\"{address}\" {details}>A</A></DL>") catch BadExport(_) {
       continue

@@ -1,16 +1,7 @@
 // Checks that a link's quotes never change its address or its tags without a word.
 import ./entries { BadExport }
 import ./html_reader
-
-// Returns each text of up to `count` pieces.
-fn texts_of(pieces: [Str], count: Int) -> List<Text> {
-  var texts: List<Text> = [""]
-  for _ in 0..count {
-    texts = texts.flat_map(start => pieces.map(piece => start + piece)) + [""]
-  }
-
-  texts
-}
+import ./samples { texts_of }
 
 test "a link with unescaped quotes is refused by its line, or else read as it was saved" {
   layout = each(

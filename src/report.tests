@@ -1,6 +1,6 @@
 import ./entries { Entry }
 import ./links { Bookmark }
-import ./samples { bookmarks_tagged }
+import ./samples { bookmarks_tagged, texts_of }
 
 fn report_on(bookmarks: [Bookmark]) -> Text {
   rules = filing.Rules { max_depth: 2, min_links: 2, threshold: 80 }
@@ -61,16 +61,8 @@ test "an address with a sign after a comma is reported as it is" {
   expect csv.rows(report_on([bookmark]), ',')[1][2] == address
 }
 
-const awkward_pieces: List<Text> = ["", "x", ",", ";", "=", "+", "-", "@", "＝", "'", "\""]
-
-// Returns each text that three awkward pieces make.
 fn awkward_texts() -> List<Text> {
-  var texts: List<Text> = [""]
-  for _ in 0..3 {
-    texts = texts.flat_map(start => awkward_pieces.map(piece => start + piece))
-  }
-
-  texts
+  texts_of(["x", ",", ";", "=", "+", "-", "@", "＝", "'", "\""], 3)
 }
 
 test "an ordinary CSV reader finds a web address unchanged, whatever else is in its row" {

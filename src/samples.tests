@@ -1,4 +1,4 @@
-// Builds collections for other tests.
+// Builds inputs for other tests.
 import ./links { Bookmark, Link }
 
 // Each of `groups` is a number of bookmarks and their tags, as in `(3, "code python")`. Every
@@ -16,3 +16,13 @@ pub fn bookmarks_tagged(groups: [(Int, Str)]) -> List<Bookmark> {
 }
 
 pub fn links_tagged(groups: [(Int, Str)]) -> List<Link> { links.merge(bookmarks_tagged(groups)) }
+
+// Returns each text of up to `count` pieces.
+pub fn texts_of(pieces: [Str], count: Int) -> List<Text> {
+  var texts: List<Text> = [""]
+  for _ in 0..count {
+    texts = texts.flat_map(start => pieces.map(piece => start + piece)) + [""]
+  }
+
+  texts
+}
