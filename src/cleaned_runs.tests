@@ -1,20 +1,8 @@
 // These tests run the real main with --strip-tracking, on a simulated machine.
 import server/scenarios { read_file, run_command }
-import ./main as program
+import ./runs { saved_entries, with_export }
 
 const command = "in -o out -r lost --strip-tracking"
-
-fn with_export(export: Str, scene: fn()) {
-  scenarios.run(program.main, autostart: false, files: [("in", export)], scene)
-}
-
-// The bookmark file's links and notes, without their indents.
-fn saved_entries() -> Text? {
-  (try read_file("out")).lines()
-    .map(line => line.trim())
-    .filter(line => line.starts_with("<DT><A") or line.starts_with("<DD>"))
-    .join("\n")
-}
 
 const news = """
   <DT><A HREF="https://x.example/1?utm_source=rss&amp;utm_medium=feed" TAGS="news">From https://x.example/9?utm_source=rss</A>

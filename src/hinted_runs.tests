@@ -1,70 +1,53 @@
 // These tests run the real main with a hints file, on a simulated machine.
 import server/scenarios { CommandResult, read_file, run_command, write_file }
-import ./main as program
+import ./runs { expect_nothing_saved, expect_refusal, with_export }
+import ./samples { entry, export_tagged }
 
-const command = "in.html -o out.html -r lost.csv --hints hints.txt"
-
-fn entry(number: Int, tags: Str, date: Int? = none) -> Text {
-  saved = date else (1_600_000_000 + number)
-  "<DT><A HREF=\"https://x.example/{number}\" ADD_DATE=\"{saved}\" TAGS=\"{tags}\">T{number}</A>"
-}
-
-// The export has a link for each of `tags`, and they're numbered from 1.
-fn with_files(tags: [Str], hints: Str, scene: fn()) {
-  entries = List.filled_by(tags.size, i => entry(i + 1, tags[i])).join("\n")
-  export = "<!DOCTYPE NETSCAPE-Bookmark-file-1>\n<DL><p>\n{entries}\n</DL><p>\n"
-  scenarios.run(
-    program.main,
-    autostart: false,
-    files: [("in.html", export), ("hints.txt", hints)],
-    scene,
-  )
-}
+const command = "in -o out -r lost --hints hints.txt"
 
 // The bookmark file, after its heading.
-fn saved_tree() -> Text? { (try read_file("out.html")).cut_text("</H1>\n").1 }
-
-fn expect_refusal(arguments: Str, message: Str) {
-  expect run_command(arguments) == CommandResult { exit_code: 2, stderr: "tagfolders: {message}\n" }
-  expect read_file("out.html") is none and read_file("lost.csv") is none
-}
+fn saved_tree() -> Text? { (try read_file("out")).cut_text("</H1>\n").1 }
 
 test "the spellings in a same hint are counted, filed and shown as one tag" with scenarios {
   tags = ["code,js", "code,JS,javascript", "ecmascript,code", "code"]
-  with_files(tags, "# My corrections\r\n\r\n same : JavaScript ,js, ecmascript\r\n", () => {
-    write_file("more.html", entry(3, "js", 1_500_000_000))
-    expect run_command("{command} more.html").exit_code == 0
-    expect saved_tree() == """
-      <DL><p>
-          <DT><H3>code</H3>
-          <DL><p>
-              <DT><H3>JavaScript</H3>
-              <DL><p>
-                  {entry(3, "JavaScript,code", 1_500_000_000)}
-                  {entry(1, "code,JavaScript")}
-                  {entry(2, "code,JavaScript")}
-              </DL><p>
-              {entry(4, "code")}
-          </DL><p>
-      </DL><p>
+  with_export(
+    export_tagged(tags),
+    "# My corrections\r\n\r\n same : JavaScript ,js, ecmascript\r\n",
+    () => {
+      write_file("more.html", entry(3, "js", 1_500_000_000))
+      expect run_command("{command} more.html").exit_code == 0
+      expect saved_tree() == """
+        <DL><p>
+            <DT><H3>code</H3>
+            <DL><p>
+                <DT><H3>JavaScript</H3>
+                <DL><p>
+                    {entry(3, "JavaScript,code", 1_500_000_000)}
+                    {entry(1, "code,JavaScript")}
+                    {entry(2, "code,JavaScript")}
+                </DL><p>
+                {entry(4, "code")}
+            </DL><p>
+        </DL><p>
 
-      """
-  })
+        """
+    },
+  )
 }
 
 test "a tag can be ignored in any spelling, and is reported once" with scenarios {
-  with_files(["js,ecmascript"], "same: JavaScript, js, ecmascript, es", () => {
+  with_export(export_tagged(["js,ecmascript"]), "same: JavaScript, js, ecmascript, es", () => {
     expect run_command("{command} --min-links 1 --ignore ES").exit_code == 0
-    expect read_file("lost.csv")
+    expect read_file("lost")
       == "tag,folder,address,title\nJavaScript,Unsorted,https://x.example/1,T1\n"
   })
 }
 
 test "an empty hints file changes nothing" with scenarios {
-  with_files(["a,b", "A", "a", "c"], each("", "\u{feff}# None yet\n"), () => {
-    expect run_command(command) == run_command("in.html -o plain.html -r plain.csv")
-    expect read_file("out.html") is some(saved) and read_file("plain.html") == saved
-    expect read_file("lost.csv") == read_file("plain.csv")
+  with_export(export_tagged(["a,b", "A", "a", "c"]), each("", "\u{feff}# None yet\n"), () => {
+    expect run_command(command) == run_command("in -o plain.html -r plain.csv")
+    expect read_file("out") is some(saved) and read_file("plain.html") == saved
+    expect read_file("lost") == read_file("plain.csv")
   })
 }
 
@@ -81,26 +64,32 @@ test "a wrong hint is refused by its file and line" with scenarios {
     ),
     ("nest: unused, Unused", `line 1: putting "Unused" inside "Unused" makes a circle`),
   )
-  with_files(["web,js"], hints, () => expect_refusal(command, "hints.txt: {message}"))
+  with_export(
+    export_tagged(["web,js"]),
+    hints,
+    () => expect_refusal(command, 2, "hints.txt: {message}"),
+  )
 }
 
 test "a hints file that can't be read is refused" with scenarios {
-  with_files(["web,js"], "", () => {
+  with_export(export_tagged(["web,js"]), "", () => {
     latin1: List<u8> = ['#', 0xe9]
     write_file("hints.txt", latin1)
-    expect_refusal(command, "hints.txt: it isn't UTF-8 text")
-    expect_refusal("in.html -o out.html -r lost.csv --hints gone", "gone: no such file or folder")
+    expect_refusal(command, 2, "hints.txt: it isn't UTF-8 text")
+    expect_refusal("in -o out -r lost --hints gone", 2, "gone: no such file or folder")
   })
 }
 
 test "an output never replaces the hints" with scenarios {
-  with_files(["web,js"], "top: web\n", () => {
+  with_export(export_tagged(["web,js"]), "top: web\n", () => {
     expect_refusal(
-      "in.html -o ./hints.txt -r lost.csv --hints hints.txt",
+      "in -o ./hints.txt -r lost --hints hints.txt",
+      2,
       "--out would overwrite the hints file",
     )
     expect_refusal(
-      "in.html -o out.html -r hints.txt --hints hints.txt",
+      "in -o out -r hints.txt --hints hints.txt",
+      2,
       "--report would overwrite the hints file",
     )
     expect read_file("hints.txt") == "top: web\n"
@@ -109,7 +98,7 @@ test "an output never replaces the hints" with scenarios {
 
 test "each tag that no link has in any spelling gets one warning" with scenarios {
   hints = "same: JavaScript, js, es\nsame: Go, golang\nweak: vidoe, Vidoe\nnest: web, golang"
-  with_files(["Web,js"], hints, () => {
+  with_export(export_tagged(["Web,js"]), hints, () => {
     run = run_command("{command} --ignore vidoe --ignore a,b --ignore es")
     expect run == CommandResult {
       stderr: """
@@ -127,7 +116,7 @@ test "each tag that no link has in any spelling gets one warning" with scenarios
 
 test "nest and top hints override the counts" with scenarios {
   tags = ["travel,japan", "japan", "japan,tokyo,travel", "travel,food", "travel"]
-  with_files(tags, "nest: Travel, japan\ntop: food\n", () => {
+  with_export(export_tagged(tags), "nest: Travel, japan\ntop: food\n", () => {
     expect run_command("{command} --min-links 1").exit_code == 0
     expect saved_tree() == """
       <DL><p>
@@ -159,9 +148,9 @@ test "nest and top hints override the counts" with scenarios {
 
 test "a rare tag can hold a common one, within the depth" with scenarios {
   tags = ["kitchen,recipes,baking,toread", "recipes,baking,toread", "recipes,toread"]
-  with_files(tags, "nest: kitchen, recipes\n", () => {
+  with_export(export_tagged(tags), "nest: kitchen, recipes\n", () => {
     expect run_command("{command} --min-links 1 --depth 2 --ignore toread").exit_code == 0
-    expect read_file("lost.csv") == """
+    expect read_file("lost") == """
       tag,folder,address,title
       baking,kitchen > recipes,https://x.example/1,T1
       toread,kitchen > recipes,https://x.example/1,T1
@@ -174,10 +163,10 @@ test "a rare tag can hold a common one, within the depth" with scenarios {
 
 test "an ignored tag is left out of the middle of a nest" with scenarios {
   hints = "nest: work, dev, python\nweak: vidoe\nsame: programming, dev\n"
-  with_files(["work,programming,python", "python,dev"], hints, () => {
+  with_export(export_tagged(["work,programming,python", "python,dev"]), hints, () => {
     run = run_command("{command} --min-links 1 --ignore dev")
     expect run.exit_code == 0 and run.stderr.count("vidoe") == 1
-    expect read_file("lost.csv") == """
+    expect read_file("lost") == """
       tag,folder,address,title
       programming,work > python,https://x.example/1,T1
       programming,python,https://x.example/2,T2
@@ -190,9 +179,9 @@ test "a weak tag's folder is a last resort, and is dropped if it's tiny" with sc
   tags = [
     "music,funny", "music,funny", "music,video", "music", "music", "funny,cats", "funny", "video",
   ]
-  with_files(tags, "weak: funny, video\n", () => {
+  with_export(export_tagged(tags), "weak: funny, video\n", () => {
     expect run_command("{command} --min-links 2").exit_code == 0
-    expect read_file("lost.csv") == """
+    expect read_file("lost") == """
       tag,folder,address,title
       cats,funny,https://x.example/6,T6
       funny,music,https://x.example/1,T1
@@ -206,33 +195,33 @@ test "a weak tag's folder is a last resort, and is dropped if it's tiny" with sc
 
 test "a second hints file is refused, and doesn't leave the first to be overwritten"
     with scenarios {
-  with_files(["web,js"], "top: js\n", () => {
+  with_export(export_tagged(["web,js"]), "top: js\n", () => {
     write_file("more.txt", "weak: web\n")
-    for out in ["out.html", "hints.txt"] {
-      run = run_command("in.html -o {out} -r lost.csv --hints hints.txt --hints more.txt")
+    for out in ["out", "hints.txt"] {
+      run = run_command("in -o {out} -r lost --hints hints.txt --hints more.txt")
       expect run.exit_code == 2 and run.stderr.contains("--hints")
     }
 
     expect read_file("hints.txt") == "top: js\n"
-    expect read_file("out.html") is none and read_file("lost.csv") is none
+    expect_nothing_saved()
   })
 }
 
 test "--hints can't be repeated, however it's written and wherever it is" with scenarios {
   first = each("--hints hints.txt", "--hints=hints.txt")
   second = each("--hints hints.txt", "--hints=./hints.txt", "--hints gone --hints=gone")
-  with_files(["web,js"], "top: js\n", () => {
-    for line in ["{first} in.html {second}", "in.html {second} {first}"] {
-      run = run_command("{line} -o out.html -r lost.csv")
+  with_export(export_tagged(["web,js"]), "top: js\n", () => {
+    for line in ["{first} in {second}", "in {second} {first}"] {
+      run = run_command("{line} -o out -r lost")
       expect run.exit_code == 2 and run.stderr.contains("--hints")
     }
 
-    expect read_file("out.html") is none and read_file("lost.csv") is none
+    expect_nothing_saved()
   })
 }
 
 test "another option can be repeated, and its last value counts" with scenarios {
-  with_files(["web,js"], "top: js\n", () => {
+  with_export(export_tagged(["web,js"]), "top: js\n", () => {
     run = run_command("--min-links 9 -o first.html {command} --min-links 1 --ignore=--hints")
     expect run.exit_code == 0 and run.stderr.contains("js (1)\n")
     expect read_file("first.html") is none
@@ -240,7 +229,7 @@ test "another option can be repeated, and its last value counts" with scenarios 
 }
 
 test "the help doesn't say that --hints can be repeated" with scenarios {
-  with_files([], "", () => {
+  with_export(export_tagged([]), "", () => {
     help = run_command("--help").stdout
     expect help.contains("weak lines in this file\n") and help.contains("(can be repeated)")
   })

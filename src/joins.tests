@@ -58,19 +58,20 @@ fn Layout.export(self) -> Text {
   }
 }
 
-fn refusal(contents: [u8]) -> Text? {
+// Returns why `contents` can't be read, if it can't.
+fn read_error(contents: [u8]) -> Text? {
   _ = exports.read(contents) catch BadExport(bad) { return bad.message }
   none
 }
 
 const joined = "it holds a second export, so please give the exports separately"
 
-expect Layout.all.all(layout => refusal(layout.export()) is none)
+expect Layout.all.all(layout => read_error(layout.export()) is none)
 
 test "two whole exports are refused, whatever is between them" {
   (first, second) = (each(Layout.all).export(), each(Layout.all).export())
   for gap in ["", "\r\n", "\u{feff}", "\n<!-- <b>more</b> -->\n", "\nAnd my others:\n"] {
-    expect (gap, refusal(first + gap + second)) == (gap, some(joined))
+    expect (gap, read_error(first + gap + second)) == (gap, some(joined))
   }
 }
 
@@ -78,14 +79,14 @@ test "a second export is refused wherever the first is cut, once its links have 
   (first, second) = (each(Layout.all).export(), each(Layout.all).export())
   start = first.lower_ascii().find_bytes("href") else panic("each layout has a link")
   for size in start..first.size {
-    expect (first[..size], refusal(first[..size] + second)) == (first[..size], some(joined))
+    expect (first[..size], read_error(first[..size] + second)) == (first[..size], some(joined))
   }
 }
 
 test "a second export is refused if the first is cut in its header" {
   export = Layout.firefox.export()
   for size in doctype.size..doctype.size + heading.size {
-    expect refusal(export[..size] + export) == joined
+    expect read_error(export[..size] + export) == joined
   }
 }
 
@@ -98,7 +99,7 @@ test "a second export is refused even if it's empty, cut short or of a kind that
     "{doctype}\n<TIT",
     "<html><body>My links: <a href=z:>Z</a></body></html>",
   )
-  expect refusal(each(Layout.all).export() + second) == joined
+  expect read_error(each(Layout.all).export() + second) == joined
 }
 
 fn in_utf16(text: Str) -> List<u8> {
@@ -109,15 +110,15 @@ test "two exports are refused even if they aren't in the same character set" {
   (first, second) = (Layout.bare.export(), each(Layout.all).export())
   latin = concat(["<META CHARSET=ISO-8859-1><!-- ", [0xe9], " -->{list}"])
   for start in [in_utf16(first), latin] {
-    expect refusal(start) is none
-    expect refusal(concat([start, second])) == joined
-    expect refusal(concat([start, in_utf16(second)])) == joined
+    expect read_error(start) is none
+    expect read_error(concat([start, second])) == joined
+    expect read_error(concat([start, in_utf16(second)])) == joined
   }
 }
 
 test "a second list with no header doesn't hide a cut" {
   for size in "<DL><p>".size..list.size - "><p>".size {
-    expect (list[..size], refusal(list[..size] + list) is none) == (list[..size], false)
+    expect (list[..size], read_error(list[..size] + list) is none) == (list[..size], false)
   }
 }
 
@@ -169,5 +170,5 @@ test "a bookmarklet or a Pinboard note can hold a whole export" {
 
 test "JSON that's only damaged or foreign isn't called two exports" {
   source = each("[{post},\n{post}", `[{"url":"a:","tags":[{"name":"x"}]}]`, "\{\"posts\":[{post}]}")
-  expect (refusal(source) else "").starts_with("it isn't a Pinboard export")
+  expect (read_error(source) else "").starts_with("it isn't a Pinboard export")
 }

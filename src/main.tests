@@ -1,27 +1,11 @@
 // These tests run the real main on a simulated machine.
 import shlex
 import server/scenarios { CommandResult, check_all_or_nothing, read_file, run_command, write_file }
-
-const export = """
-  <DL><p>
-  <DT><A HREF="https://a.example" ADD_DATE="300" TAGS="code">A</A>
-  <DT><A HREF="https://b.example/" ADD_DATE="200" TAGS="code,rust,later">B</A>
-  <DT><A HREF="https://c.example/" TAGS="Code">C</A>
-  <DT><A HREF="https://A.example/" ADD_DATE="100" TAGS="rust">A again</A>
-  <DT><A HREF="https://d.example/" ADD_DATE="400" TAGS="soup">D</A>
-  </DL><p>
-  """
-
-fn with_tool(scene: fn()) {
-  scenarios.run(main, autostart: false, files: [("in", export)], scene)
-}
-
-fn refusal(exit_code: Int, message: Str) -> CommandResult {
-  CommandResult { exit_code, stderr: "tagfolders: {message}\n" }
-}
+import ./runs { expect_nothing_saved, expect_refusal, saved_entries, with_export }
+import ./samples { small_export }
 
 test "an export becomes a bookmark file, a report and a summary" with scenarios {
-  with_tool(() => {
+  with_export(small_export, () => {
     expect run_command("in -o out -r lost --min-links 2") == CommandResult {
       stderr: """
         code (3)
@@ -65,7 +49,7 @@ test "an export becomes a bookmark file, a report and a summary" with scenarios 
 }
 
 test "the options shape the tree" with scenarios {
-  with_tool(() => {
+  with_export(small_export, () => {
     expect run_command("in -o out -r lost").stderr.starts_with("code (3)\nUnsorted (1)\n")
     expect run_command("in -o out -r lost --min-links 1 --depth 1").stderr
       .starts_with("code (3)\nsoup (1)\nFiled")
@@ -79,7 +63,7 @@ test "the options shape the tree" with scenarios {
 }
 
 test "an ignored tag is still reported" with scenarios {
-  with_tool(() => {
+  with_export(small_export, () => {
     expect run_command("in -o out -r lost --min-links 2 --ignore code --ignore soup").stderr
       .starts_with("rust (2)\nUnsorted (2)\n")
     expect (read_file("lost") else "").contains("code,rust,https://b.example/,B\n")
@@ -87,38 +71,35 @@ test "an ignored tag is still reported" with scenarios {
 }
 
 test "an output never replaces an export or the other output" with scenarios {
-  with_tool(() => {
-    expect run_command("in -o ./in -r lost") == refusal(2, "--out would overwrite an export")
-    expect run_command("in -o out -r in") == refusal(2, "--report would overwrite an export")
-    expect run_command("in -o out -r ./out") == refusal(2, "--out and --report name the same file")
-    expect read_file("in") == export
-    expect read_file("out") is none and read_file("lost") is none
+  with_export(small_export, () => {
+    expect_refusal("in -o ./in -r lost", 2, "--out would overwrite an export")
+    expect_refusal("in -o out -r in", 2, "--report would overwrite an export")
+    expect_refusal("in -o out -r ./out", 2, "--out and --report name the same file")
+    expect read_file("in") == small_export
   })
 }
 
 test "nothing is saved if an export or an option is wrong" with scenarios {
-  with_tool(() => {
+  with_export(small_export, () => {
     write_file("bad", "\n<A TAGS=x>")
-    expect run_command("in bad -o out -r lost") == refusal(1, "bad: line 2: a link has no address")
-    expect run_command("in gone -o out -r lost") == refusal(2, "gone: no such file or folder")
+    expect_refusal("in bad -o out -r lost", 1, "bad: line 2: a link has no address")
+    expect_refusal("in gone -o out -r lost", 2, "gone: no such file or folder")
     for wrong in ["", "in --depth 0", "in --min-links 0", "in --threshold 101"] {
       expect run_command("{wrong} -o out -r lost").exit_code == 2
     }
 
-    expect read_file("out") is none and read_file("lost") is none
+    expect_nothing_saved()
   })
 }
 
 test "there's no bookmark file unless the report was saved" with scenarios {
-  with_tool(() => {
-    expect run_command("in -o out -r gone/lost")
-      == refusal(3, "can't save gone/lost: no such file or folder")
-    expect read_file("out") is none
+  with_export(small_export, () => {
+    expect_refusal("in -o out -r gone/lost", 3, "can't save gone/lost: no such file or folder")
   })
 }
 
 test "whatever fails, each output is the old one or the new one" with scenarios {
-  with_tool(() => {
+  with_export(small_export, () => {
     write_file("out", "old bookmarks")
     write_file("lost", "old report")
     check_all_or_nothing("in -o out -r lost", ignored_files: [each("out", "lost")])
@@ -126,9 +107,8 @@ test "whatever fails, each output is the old one or the new one" with scenarios 
 }
 
 test "a tag with a run of spaces can be ignored" with scenarios {
-  with_tool(() => {
-    write_file("one", `<A HREF=a: TAGS="to  read"></A>`)
-    summary = run_command("one -o out -r lost --min-links 1 --ignore 'to  read'").stderr
+  with_export(`<A HREF=a: TAGS="to  read"></A>`, () => {
+    summary = run_command("in -o out -r lost --min-links 1 --ignore 'to  read'").stderr
     expect summary.lines()[0] == "Unsorted (1)"
   })
 }
@@ -136,11 +116,10 @@ test "a tag with a run of spaces can be ignored" with scenarios {
 test "any tag can be ignored as the export writes it" (first: Text, second: Text) with scenarios {
   tag = "{first}{each(" ", " \t", "\u{a0}")}{second}"
   if tag.find_in(ascii_set(",\0")) is not none { return }  // No tag can hold these.
-  with_tool(() => {
-    escaped = tag.replace("&", "&amp;").replace("\"", "&quot;")
-    write_file("one", "<A HREF=a: TAGS=\"{escaped}\"></A>")
+  escaped = tag.replace("&", "&amp;").replace("\"", "&quot;")
+  with_export("<A HREF=a: TAGS=\"{escaped}\"></A>", () => {
     option = shlex.join(["--ignore={tag}"])
-    summary = run_command("one -o out -r lost --min-links 1 {option}").stderr
+    summary = run_command("in -o out -r lost --min-links 1 {option}").stderr
 
     // The readers drop a tag that's all spaces, so no link has it.
     is_blank = entries.one_line(tag) == ""
@@ -160,11 +139,12 @@ test "a file that holds a second export is refused" with scenarios {
     "{first}<DD>my note\n</DL><p>\n{second}",
     "{first}<DD>my no{second}",
   )
-  with_tool(() => {
-    write_file("both", joined)
-    expect run_command("both -o out -r lost")
-      == refusal(1, "both: it holds a second export, so please give the exports separately")
-    expect read_file("out") is none and read_file("lost") is none
+  with_export(joined, () => {
+    expect_refusal(
+      "in -o out -r lost",
+      1,
+      "in: it holds a second export, so please give the exports separately",
+    )
   })
 }
 
@@ -179,11 +159,9 @@ test "the case of a percent escape doesn't make another link" with scenarios {
     "<DT><A HREF=\"{addresses[i]}\" ADD_DATE=\"{dates[i]}\" TAGS=\"t{i + 1}\">T{i + 1}</A>\n"
   })
 
-  with_tool(() => {
-    write_file("escapes", "<DL><p>\n{links.join("")}</DL><p>\n")
-    expect run_command("escapes -o out -r lost").exit_code == 0
-    saved = (read_file("out") else "").lines().filter(line => line.contains("<A "))
-    expect saved.map(line => line.trim()).join("\n") == """
+  with_export("<DL><p>\n{links.join("")}</DL><p>\n", () => {
+    expect run_command("in -o out -r lost").exit_code == 0
+    expect saved_entries() == """
       <DT><A HREF="http://x.example/%c3%a9" ADD_DATE="1" TAGS="t1,t2,t3">T1</A>
       <DT><A HREF="http://x.example/a%2fb" ADD_DATE="4" TAGS="t4,t5">T4</A>
       <DT><A HREF="http://x.example/a%2FB" ADD_DATE="6" TAGS="t6">T6</A>

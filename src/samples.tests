@@ -26,3 +26,24 @@ pub fn texts_of(pieces: [Str], count: Int) -> List<Text> {
 
   texts
 }
+
+pub const small_export = """
+  <DL><p>
+  <DT><A HREF="https://a.example" ADD_DATE="300" TAGS="code">A</A>
+  <DT><A HREF="https://b.example/" ADD_DATE="200" TAGS="code,rust,later">B</A>
+  <DT><A HREF="https://c.example/" TAGS="Code">C</A>
+  <DT><A HREF="https://A.example/" ADD_DATE="100" TAGS="rust">A again</A>
+  <DT><A HREF="https://d.example/" ADD_DATE="400" TAGS="soup">D</A>
+  </DL><p>
+  """
+
+pub fn entry(number: Int, tags: Str, date: Int? = none) -> Text {
+  saved = date else (1_600_000_000 + number)
+  "<DT><A HREF=\"https://x.example/{number}\" ADD_DATE=\"{saved}\" TAGS=\"{tags}\">T{number}</A>"
+}
+
+// The export has a link for each of `tags`, and they're numbered from 1.
+pub fn export_tagged(tags: [Str]) -> Text {
+  entries = List.filled_by(tags.size, i => entry(i + 1, tags[i])).join("\n")
+  "<!DOCTYPE NETSCAPE-Bookmark-file-1>\n<DL><p>\n{entries}\n</DL><p>\n"
+}
