@@ -1,3 +1,5 @@
+import server/scenarios { run_command }
+import ./runs { saved_entries, with_export }
 import ./samples { texts_of }
 
 expect tidy(" https://a.example/x\r\n\ty z\0 ") == "https://a.example/xy z%00"
@@ -116,4 +118,28 @@ test "hosts that a browser tells apart have different keys" {
 test "an address inside another is compared exactly" {
   start = each("view-source:", "https:/go?to=", "//a.example/go?to=")
   expect key("{start}https://b.example") != key("{start}https://B.example")
+}
+
+test "the case of a percent escape doesn't make another link" with scenarios {
+  addresses = [
+    "http://x.example/%c3%a9", "http://x.example/é", "http://x.example/%C3%A9",
+    "http://x.example/a%2fb", "http://x.example/a%2Fb", "http://x.example/a%2FB",
+    "http://x.example/a/b", "javascript:go(%c3%a9)", "javascript:go(%C3%A9)",
+  ]
+  dates = [3, 1, 2, 4, 5, 6, 7, 8, 9]
+  links = List.filled_by(addresses.size, i => {
+    "<DT><A HREF=\"{addresses[i]}\" ADD_DATE=\"{dates[i]}\" TAGS=\"t{i + 1}\">T{i + 1}</A>\n"
+  })
+
+  with_export("<DL><p>\n{links.join("")}</DL><p>\n", () => {
+    expect run_command("in -o out -r lost").exit_code == 0
+    expect saved_entries() == """
+      <DT><A HREF="http://x.example/%c3%a9" ADD_DATE="1" TAGS="t1,t2,t3">T1</A>
+      <DT><A HREF="http://x.example/a%2fb" ADD_DATE="4" TAGS="t4,t5">T4</A>
+      <DT><A HREF="http://x.example/a%2FB" ADD_DATE="6" TAGS="t6">T6</A>
+      <DT><A HREF="http://x.example/a/b" ADD_DATE="7" TAGS="t7">T7</A>
+      <DT><A HREF="javascript:go(%c3%a9)" ADD_DATE="8" TAGS="t8">T8</A>
+      <DT><A HREF="javascript:go(%C3%A9)" ADD_DATE="9" TAGS="t9">T9</A>
+      """
+  })
 }

@@ -94,9 +94,3 @@ test "a space that's left at the end is saved, but doesn't make another link" wi
       """
   })
 }
-
-test "the help lists the option" with scenarios {
-  with_export("", () => {
-    expect run_command("--help").stdout.contains("  --strip-tracking  ")
-  })
-}

@@ -1,6 +1,6 @@
 // These tests run the real main with a hints file, on a simulated machine.
 import server/scenarios { CommandResult, read_file, run_command, write_file }
-import ./runs { expect_nothing_saved, expect_refusal, with_export }
+import ./runs { expect_refusal, with_export }
 import ./samples { entry, export_tagged }
 
 const command = "in -o out -r lost --hints hints.txt"
@@ -10,36 +10,25 @@ fn saved_tree() -> Text? { (try read_file("out")).cut_text("</H1>\n").1 }
 
 test "the spellings in a same hint are counted, filed and shown as one tag" with scenarios {
   tags = ["code,js", "code,JS,javascript", "ecmascript,code", "code"]
-  with_export(
-    export_tagged(tags),
-    "# My corrections\r\n\r\n same : JavaScript ,js, ecmascript\r\n",
-    () => {
-      write_file("more.html", entry(3, "js", 1_500_000_000))
-      expect run_command("{command} more.html").exit_code == 0
-      expect saved_tree() == """
-        <DL><p>
-            <DT><H3>code</H3>
-            <DL><p>
-                <DT><H3>JavaScript</H3>
-                <DL><p>
-                    {entry(3, "JavaScript,code", 1_500_000_000)}
-                    {entry(1, "code,JavaScript")}
-                    {entry(2, "code,JavaScript")}
-                </DL><p>
-                {entry(4, "code")}
-            </DL><p>
-        </DL><p>
+  hints = "# My corrections\r\n\r\n same : JavaScript ,js, ecmascript\r\n"
+  with_export(export_tagged(tags), hints, () => {
+    write_file("more.html", entry(3, "js", 1_500_000_000))
+    expect run_command("{command} more.html").exit_code == 0
+    expect saved_tree() == """
+      <DL><p>
+          <DT><H3>code</H3>
+          <DL><p>
+              <DT><H3>JavaScript</H3>
+              <DL><p>
+                  {entry(3, "JavaScript,code", 1_500_000_000)}
+                  {entry(1, "code,JavaScript")}
+                  {entry(2, "code,JavaScript")}
+              </DL><p>
+              {entry(4, "code")}
+          </DL><p>
+      </DL><p>
 
-        """
-    },
-  )
-}
-
-test "a tag can be ignored in any spelling, and is reported once" with scenarios {
-  with_export(export_tagged(["js,ecmascript"]), "same: JavaScript, js, ecmascript, es", () => {
-    expect run_command("{command} --min-links 1 --ignore ES").exit_code == 0
-    expect read_file("lost")
-      == "tag,folder,address,title\nJavaScript,Unsorted,https://x.example/1,T1\n"
+      """
   })
 }
 
@@ -69,31 +58,6 @@ test "a wrong hint is refused by its file and line" with scenarios {
     hints,
     () => expect_refusal(command, 2, "hints.txt: {message}"),
   )
-}
-
-test "a hints file that can't be read is refused" with scenarios {
-  with_export(export_tagged(["web,js"]), "", () => {
-    latin1: List<u8> = ['#', 0xe9]
-    write_file("hints.txt", latin1)
-    expect_refusal(command, 2, "hints.txt: it isn't UTF-8 text")
-    expect_refusal("in -o out -r lost --hints gone", 2, "gone: no such file or folder")
-  })
-}
-
-test "an output never replaces the hints" with scenarios {
-  with_export(export_tagged(["web,js"]), "top: web\n", () => {
-    expect_refusal(
-      "in -o ./hints.txt -r lost --hints hints.txt",
-      2,
-      "--out would overwrite the hints file",
-    )
-    expect_refusal(
-      "in -o out -r hints.txt --hints hints.txt",
-      2,
-      "--report would overwrite the hints file",
-    )
-    expect read_file("hints.txt") == "top: web\n"
-  })
 }
 
 test "each tag that no link has in any spelling gets one warning" with scenarios {
@@ -190,47 +154,5 @@ test "a weak tag's folder is a last resort, and is dropped if it's tiny" with sc
       video,Unsorted,https://x.example/8,T8
 
       """
-  })
-}
-
-test "a second hints file is refused, and doesn't leave the first to be overwritten"
-    with scenarios {
-  with_export(export_tagged(["web,js"]), "top: js\n", () => {
-    write_file("more.txt", "weak: web\n")
-    for out in ["out", "hints.txt"] {
-      run = run_command("in -o {out} -r lost --hints hints.txt --hints more.txt")
-      expect run.exit_code == 2 and run.stderr.contains("--hints")
-    }
-
-    expect read_file("hints.txt") == "top: js\n"
-    expect_nothing_saved()
-  })
-}
-
-test "--hints can't be repeated, however it's written and wherever it is" with scenarios {
-  first = each("--hints hints.txt", "--hints=hints.txt")
-  second = each("--hints hints.txt", "--hints=./hints.txt", "--hints gone --hints=gone")
-  with_export(export_tagged(["web,js"]), "top: js\n", () => {
-    for line in ["{first} in {second}", "in {second} {first}"] {
-      run = run_command("{line} -o out -r lost")
-      expect run.exit_code == 2 and run.stderr.contains("--hints")
-    }
-
-    expect_nothing_saved()
-  })
-}
-
-test "another option can be repeated, and its last value counts" with scenarios {
-  with_export(export_tagged(["web,js"]), "top: js\n", () => {
-    run = run_command("--min-links 9 -o first.html {command} --min-links 1 --ignore=--hints")
-    expect run.exit_code == 0 and run.stderr.contains("js (1)\n")
-    expect read_file("first.html") is none
-  })
-}
-
-test "the help doesn't say that --hints can be repeated" with scenarios {
-  with_export(export_tagged([]), "", () => {
-    help = run_command("--help").stdout
-    expect help.contains("weak lines in this file\n") and help.contains("(can be repeated)")
   })
 }

@@ -1,6 +1,8 @@
 // Checks that a file with two exports is always refused, and that one with a single export isn't.
+import server/scenarios
 import ./entries { BadExport }
 import ./exports
+import ./runs { expect_refusal, with_export }
 
 const doctype = "<!DOCTYPE NETSCAPE-Bookmark-file-1>"
 
@@ -171,4 +173,18 @@ test "a bookmarklet or a Pinboard note can hold a whole export" {
 test "JSON that's only damaged or foreign isn't called two exports" {
   source = each("[{post},\n{post}", `[{"url":"a:","tags":[{"name":"x"}]}]`, "\{\"posts\":[{post}]}")
   expect (read_error(source) else "").starts_with("it isn't a Pinboard export")
+}
+
+test "a run on a file that holds a second export saves nothing" with scenarios {
+  header = "{doctype}\n<DL><p>\n"
+  first = "{header}<DT><A HREF=\"https://a.example/\" ADD_DATE=\"1600000001\" TAGS=\"a\">A</A>\n"
+  second = "{header}<DT><A HREF=\"https://b.example/\" TAGS=\"b\">B</A>\n</DL><p>\n"
+  posts =
+    `[{"href":"https://p.example/","description":"P","time":"2020-01-01T00:00:00Z","tags":"t"}]`
+  both = each(
+    "{first}</DL><p>\n{posts}\n",
+    "{first}<DD>my note\n</DL><p>\n{second}",
+    "{first}<DD>my no{second}",
+  )
+  with_export(both, () => { expect_refusal("in -o out -r lost", 1, "in: {joined}") })
 }
