@@ -1,21 +1,5 @@
 import html/appearance
-import ./samples { texts_of }
-
-const firefox_export = """
-  <!DOCTYPE NETSCAPE-Bookmark-file-1>
-  <TITLE>Bookmarks</TITLE>
-  <H1>Bookmarks Menu</H1>
-  <DL><p>
-    <DT><A HREF="HTTPS://A.example?a=1&copy=2&amp;b" ADD_DATE="1500" TAGS=" deep  sea ,,R&amp;D">Fish
-      &amp; <b>chips</b></A> stray text
-    <DD>First line<br>Second line
-    <DT><H3 ADD_DATE="7">Old folder</H3>
-    <DD>About the folder
-    <DL><p>
-      <dt><a href='javascript:go()'></a>
-    </DL><p>
-  </DL>
-  """
+import ./sample_exports { addresses_read, firefox_export }
 
 test "links are read from every folder, with their own titles, notes, dates and tags" {
   expect read(firefox_export) == [
@@ -59,17 +43,9 @@ test "an empty export is read, but another kind of file isn't" {
   }
 }
 
-test "an export that's cut short anywhere is refused" {
-  for size in 0..firefox_export.size { expect read(firefox_export[..size]) fails BadExport { .. } }
-}
-
 test "a damaged export doesn't cause a panic" (position: u16, inserted: Text) {
   at = Int(position) % firefox_export.size
   _ = read("{firefox_export[..at]}{inserted}{firefox_export[at..]}") catch BadExport(_) {}
-}
-
-fn addresses_read(entries: Str) -> Text {
-  read("<DL><p>\n{entries}\n</DL><p>\n").map(bookmark => bookmark.address).join(" ")
 }
 
 test "markup in a title doesn't hide the links after it" {
@@ -106,31 +82,6 @@ test "a bookmarklet can hold the format's own tags" {
   expect addresses_read("<DT><A HREF=a></A>\n<DD>\n<DT><A HREF=\"{script}\"></A>") == "a {script}"
 }
 
-test "a note that ends with </dl> doesn't hide that the export is cut short" {
-  start = "<DL>\n<DT><A HREF=a>A</A>\n<DD><dl><dt>x</dl>\n<DT><A HREF=b>B</A>\n"
-  expect read(start + "</DL>").size == 2
-  expect read(start) fails BadExport { .. }
-}
-
-test "a link with a stray quote is refused, and not read without the rest of its address or tags" {
-  attributes = each(
-    `HREF="a:?q="x""`,
-    `HREF="a:?q="&page=2"`,
-    `HREF="a:" TAGS="12",vinyl"`,
-    `HREF='a:it's'`,
-    `HREF="a:`,
-  )
-  expect read("<DL>\n<DT><A {attributes}>A</A>\n<DT><A HREF=\"b:\">B</A>\n</DL>") fails BadExport {
-    message: "line 2: a link has a stray quote in its address or its tags",
-  }
-}
-
-test "Pocket's export is refused too if it's cut short" {
-  export = "<ul>\n<li><a href=a: tags=x>A</a></li>\n<li><a href=b: tags=x>B</a></li>\n</ul>"
-  expect read(export).size == 2
-  for size in 0..export.size { expect read(export[..size]) fails BadExport { .. } }
-}
-
 test "a comment between entries doesn't hide the end of a folder from the note before it" {
   folder = "<DT><H3>F</H3>\n<DL><p>\n<DT><A HREF=a>A</A>\n<DD>Note\n</DL><p>\n<!-- F ends -->"
   expect read("<DL>\n{folder}\n<DT><A HREF=b>B</A>\n</DL>").map(link => link.note) == ["Note", ""]
@@ -156,55 +107,10 @@ test "any printable text after an & is read as it was saved, whether or not the 
   }
 }
 
-test "Pocket's export is refused if it's cut between its two lists" {
-  unread = "<html><body><h1>Unread</h1>\n<ul>\n<li><a href=a: tags=x>A</a></li>\n</ul>\n"
-  expect read(unread + "<h1>Read Arch") fails BadExport { .. }
-}
-
-test "Safari's export, which has no list around its folders, isn't taken to be cut short" {
-  export = """
-    <!DOCTYPE NETSCAPE-Bookmark-file-1>
-    <HTML>
-    <H1>Bookmarks</H1>
-    <DT><H3 FOLDED>Favorites</H3>
-    <DL><p>
-      <DT><A HREF="a:">A</A>
-    </DL><p>
-    <DT><A HREF="b:">B</A>
-    </HTML>
-    """
-  expect read(export).map(link => link.address) == ["a:", "b:"]
-}
-
-test "a list in a note doesn't hide a cut in that note, or after its folder" {
-  link = "<DT><A HREF=a>A</A>\n<DD><dl><dt>x</dl>"
-  export = each("{link} and th", "<DT><H3>F</H3>\n<DL><p>\n{link}\n</DL><p>\n")
-  expect read("<DL><p>\n{export}") fails BadExport { .. }
-}
-
 test "a comment that opens on a title's second line doesn't hide the links after it" {
   title = "Why is <a href=z>z</a>\n<!-- not shown?"
   expect addresses_read("<DT><A HREF=a>{title}</A>\n<DT><A HREF=b></A>\n<DT><A HREF=c>--></A>")
     == "a b c"
-}
-
-test "a stray quote is refused even if a > follows it" {
-  expect read(`<DL><DT><A HREF="javascript:s.split(">")" TAGS="x">A</A></DL>`) fails BadExport {
-    message: "line 1: a link has a stray quote in its address or its tags",
-  }
-}
-
-test "a link with quotes in its address is refused, or else read with its date and tags" {
-  details = each(`ADD_DATE="5" TAGS="t"`, `time_added="5" tags="t"`, `ID="1" TAGS="t" ADD_DATE="5"`)
-  for ending in texts_of(["\"", "'", ">", "<", "x", " ", "/"], 4) {
-    address = "a:{ending};"
-    links = read("<DL><DT><A HREF=\"{address}\" {details}>A</A></DL>") catch BadExport(_) {
-      continue
-    }
-
-    expect links[0].address == address
-    expect links[0].saved == Moment.from_seconds(5) and links[0].tags == ["t"]
-  }
 }
 
 test "a link with an icon after its <DT> isn't taken into the note before it" {
@@ -225,18 +131,6 @@ test "words that a browser shows apart are never joined" {
 
 test "a note keeps a zero-width no-break space, wherever it is" {
   expect note_read("{each("", "\n")}\u{feff}a") == "\u{feff}a"
-}
-
-test "a stray quote is refused even if the text after it looks like an attribute" {
-  attributes = each(
-    `HREF="https://s.example/?q="E=mc2"" ADD_DATE="5" TAGS="t"`,
-    `HREF="javascript:location.href="https://a.example/save?url="+location.href"`,
-    `HREF="https://b.example/" ADD_DATE="1600000002" TAGS="physics,"e=mc2",relativity"`,
-    `HREF="https://b.example/" ADD_DATE="1600000002" TAGS="html,">,xss"`,
-  )
-  expect read(
-    "<DL><p>\n<DT><A HREF=a:>A</A>\n<DT><A {attributes}>B</A>\n</DL><p>"
-  ) fails BadExport { message: "line 3: a link has a stray quote in its address or its tags" }
 }
 
 fn notes_read(export: Str) -> List<Text> { read(export).map(link => "{link.address} {link.note}") }

@@ -3,8 +3,7 @@ import server/scenarios
 import ./entries { BadExport }
 import ./exports
 import ./runs { expect_refusal, with_export }
-
-const doctype = "<!DOCTYPE NETSCAPE-Bookmark-file-1>"
+import ./sample_exports { doctype }
 
 const list = """
   <DL><p>

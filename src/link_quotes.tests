@@ -3,6 +3,52 @@ import ./entries { BadExport }
 import ./html_reader
 import ./samples { texts_of }
 
+test "a link with a stray quote is refused, and not read without the rest of its address or tags" {
+  attributes = each(
+    `HREF="a:?q="x""`,
+    `HREF="a:?q="&page=2"`,
+    `HREF="a:" TAGS="12",vinyl"`,
+    `HREF='a:it's'`,
+    `HREF="a:`,
+  )
+  expect html_reader.read(
+    "<DL>\n<DT><A {attributes}>A</A>\n<DT><A HREF=\"b:\">B</A>\n</DL>"
+  ) fails BadExport { message: "line 2: a link has a stray quote in its address or its tags" }
+}
+
+test "a stray quote is refused even if a > follows it" {
+  expect html_reader.read(
+    `<DL><DT><A HREF="javascript:s.split(">")" TAGS="x">A</A></DL>`
+  ) fails BadExport { message: "line 1: a link has a stray quote in its address or its tags" }
+}
+
+test "a stray quote is refused even if the text after it looks like an attribute" {
+  attributes = each(
+    `HREF="https://s.example/?q="E=mc2"" ADD_DATE="5" TAGS="t"`,
+    `HREF="javascript:location.href="https://a.example/save?url="+location.href"`,
+    `HREF="https://b.example/" ADD_DATE="1600000002" TAGS="physics,"e=mc2",relativity"`,
+    `HREF="https://b.example/" ADD_DATE="1600000002" TAGS="html,">,xss"`,
+  )
+  expect html_reader.read(
+    "<DL><p>\n<DT><A HREF=a:>A</A>\n<DT><A {attributes}>B</A>\n</DL><p>"
+  ) fails BadExport { message: "line 3: a link has a stray quote in its address or its tags" }
+}
+
+test "a link with quotes in its address is refused, or else read with its date and tags" {
+  details = each(`ADD_DATE="5" TAGS="t"`, `time_added="5" tags="t"`, `ID="1" TAGS="t" ADD_DATE="5"`)
+  for ending in texts_of(["\"", "'", ">", "<", "x", " ", "/"], 4) {
+    address = "a:{ending};"
+    links = html_reader.read(
+      "<DL><DT><A HREF=\"{address}\" {details}>A</A></DL>"
+    ) catch BadExport(_) {
+      continue
+    }
+
+    expect links[0].address == address
+    expect links[0].saved == Moment.from_seconds(5) and links[0].tags == ["t"]
+  }
+}
+
 test "a link with unescaped quotes is refused by its line, or else read as it was saved" {
   layout = each(
     `HREF="a:*;" ADD_DATE="5" TAGS="t;"`,

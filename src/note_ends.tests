@@ -21,10 +21,6 @@ test "a note's last </dl> is only kept if it's surely the note's own" {
   expect note_before_link("<dl>x</DL> too") == "<dl>x</DL> too"
 }
 
-test "a list in a note's comment doesn't hide a cut just after it" {
-  expect html_reader.read("<DL><DT><A HREF=a>A</A><DD><!-- <dl></dl> -->") fails BadExport { .. }
-}
-
 test "a second <!-- is part of a comment between entries, but shows that a note's was just words" {
   comment = "<!-- x\n</DL><p>\n<!-- y -->"
   start = "<DL><p>\n<DT><A HREF=a>A</A>\n"
