@@ -1,5 +1,5 @@
 // Checks how the real main reads its options, on a simulated machine.
-import server/scenarios { read_file, run_command, write_file }
+import server/scenarios { CommandResult, read_file, run_command, write_file }
 import ./runs { expect_nothing_saved, with_export }
 import ./samples { export_tagged, small_export }
 
@@ -59,5 +59,26 @@ test "the help doesn't say that --hints can be repeated" with scenarios {
 test "the help lists --strip-tracking" with scenarios {
   with_export("", () => {
     expect run_command("--help").stdout.contains("  --strip-tracking  ")
+  })
+}
+
+test "the help describes every option" with scenarios {
+  help = """
+    usage: tagfolders [options] EXPORT...
+    Turns tagged bookmarks into a folder tree that a browser can import.
+      EXPORT               bookmark HTML files, or Pinboard's JSON
+      -o, --out FILE       where to save the bookmark file (required)
+      -r, --report FILE    where to save the tags that the folders don't express, as CSV (required)
+      --depth N            how many levels of folders there may be (at least 1) (3 by default)
+      --min-links N        fold a folder with fewer links than this into its parent (at least 1) (3 by default)
+      --threshold PERCENT  nest a tag if this percentage of its links have a broader one (1 to 100) (80 by default)
+      --ignore TAG         make no folder for this tag, such as toread (can be repeated)
+      --hints FILE         correct the tree by the same, nest, top and weak lines in this file
+      --strip-tracking     take utm_*, fbclid, gclid and msclkid off http and https addresses
+      -h, --help
+
+    """
+  with_export("", () => {
+    expect run_command("--help") == CommandResult { stdout: help }
   })
 }

@@ -1,6 +1,8 @@
 // Checks that an HTML export that's cut short is refused, and that a whole one isn't.
+import server/scenarios
 import ./entries { BadExport }
 import ./html_reader
+import ./runs { expect_refusal, with_export }
 import ./sample_exports { Layout, Page, Saved, Step, export_of, firefox_export, summaries }
 
 test "an export that's cut short anywhere is refused" {
@@ -72,4 +74,18 @@ test "a note keeps its own lists, and they don't hide a cut anywhere in the expo
   whole = "<DL><p>{end}{link}<DT><H3>F</H3>{end}<DL><p>{end}{link}{link}</DL><p>{end}{link}</DL>"
   for size in 0..whole.size { expect summaries(whole[..size]) fails BadExport { .. } }
   expect summaries(whole).map(read => read.2) == [note, note, note, note]
+}
+
+test "a run on an export that's cut after a note's own list saves nothing" with scenarios {
+  export = """
+    <!DOCTYPE NETSCAPE-Bookmark-file-1>
+    <DL><p>
+    <DT><A HREF="https://x.example/1" ADD_DATE="1600000001" TAGS="a">T1</A>
+    <DT><A HREF="https://x.example/2" ADD_DATE="1600000002" TAGS="b">T2</A>
+    <DD>Terms: <dl><dt>x</dl>
+
+    """
+  with_export(export, () => {
+    expect_refusal("in -o out -r lost", 1, "in: it's cut short: a <DL> list is never closed")
+  })
 }

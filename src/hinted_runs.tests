@@ -1,12 +1,9 @@
 // These tests run the real main with a hints file, on a simulated machine.
 import server/scenarios { CommandResult, read_file, run_command, write_file }
-import ./runs { expect_refusal, with_export }
+import ./runs { expect_refusal, saved_tree, with_export }
 import ./samples { entry, export_tagged }
 
 const command = "in -o out -r lost --hints hints.txt"
-
-// The bookmark file, after its heading.
-fn saved_tree() -> Text? { (try read_file("out")).cut_text("</H1>\n").1 }
 
 test "the spellings in a same hint are counted, filed and shown as one tag" with scenarios {
   tags = ["code,js", "code,JS,javascript", "ecmascript,code", "code"]

@@ -43,3 +43,35 @@ test "a tag can be ignored in any spelling, and is reported once" with scenarios
       == "tag,folder,address,title\nJavaScript,Unsorted,https://x.example/1,T1\n"
   })
 }
+
+test "an ignored tag is matched in any case, and takes no level of the tree" with scenarios {
+  export = """
+    <!DOCTYPE NETSCAPE-Bookmark-file-1>
+    <DL><p>
+    <DT><A HREF="https://x.example/1" ADD_DATE="1600000001" TAGS="code,python,toread">T1</A>
+    <DT><A HREF="https://x.example/2" ADD_DATE="1600000002" TAGS="code,python,toread">T2</A>
+    <DT><A HREF="https://x.example/3" ADD_DATE="1600000003" TAGS="code,python,toread">T3</A>
+    <DT><A HREF="https://x.example/4" ADD_DATE="1600000004" TAGS="python,toread">T4</A>
+    <DT><A HREF="https://x.example/5" ADD_DATE="1600000005" TAGS="code,toread">T5</A>
+    <DT><A HREF="https://x.example/6" ADD_DATE="1600000006" TAGS="code,ToRead">T6</A>
+    <DT><A HREF="https://x.example/7" ADD_DATE="1600000007" TAGS="toread">T7</A>
+    </DL><p>
+
+    """
+  with_export(export, () => {
+    options = "--threshold 75 --min-links 2 --depth 2 --ignore TOREAD"
+    expect run_command("in {options} -o out -r lost").exit_code == 0
+    expect read_file("lost") == """
+      tag,folder,address,title
+      python,Unsorted,https://x.example/4,T4
+      toread,code > python,https://x.example/1,T1
+      toread,code > python,https://x.example/2,T2
+      toread,code > python,https://x.example/3,T3
+      toread,Unsorted,https://x.example/4,T4
+      toread,code,https://x.example/5,T5
+      toread,code,https://x.example/6,T6
+      toread,Unsorted,https://x.example/7,T7
+
+      """
+  })
+}

@@ -30,3 +30,6 @@ pub fn saved_entries() -> Text? {
     .filter(line => line.starts_with("<DT><A") or line.starts_with("<DD>"))
     .join("\n")
 }
+
+// The bookmark file, after its heading.
+pub fn saved_tree() -> Text? { (try read_file("out")).cut_text("</H1>\n").1 }
