@@ -1,13 +1,13 @@
 // Gives each link one home.
 part homes, proofs/filing
 
-import unicode
 import ./hierarchy { Hierarchy, Percent, nests_in_more_used }
 import ./links { Bookmark, Link }
 import ./placement { Placement }
 
 pub type Positive = Int where it >= 1
 
+// The tags here are spelled as the bookmarks' are, which `spelling.unify` sees to.
 pub data Rules {
   max_depth: Positive,
   min_links: Positive,
@@ -19,12 +19,11 @@ pub data Rules {
 fn Rules.allows_folder(self, tag: Str, link_count: Size) -> Bool {
   claim result == (link_count >= @min_links and not @ignores(tag))
 
-  link_count >= @min_links
-    and not @ignored_tags.any(ignored => unicode.name_key(ignored) == unicode.name_key(tag))
+  link_count >= @min_links and not @ignored_tags.has(tag)
 }
 
 spec fn Rules.ignores(self, tag: Str) -> Bool {
-  any ignored in @ignored_tags { unicode.name_key(ignored) == unicode.name_key(tag) }
+  any ignored in @ignored_tags { ignored == tag }
 }
 
 // The names of a folder and those around it, from the top down. The unsorted folder's is empty.
@@ -49,6 +48,11 @@ pub fn organize(bookmarks: [Bookmark], rules: Rules) -> List<FiledLink> {
 
   // No folder is too deep or tiny, and no links are kept out of a folder that they could fill.
   claim is_well_filed(result, rules)
+
+  // No folder is named for an ignored tag.
+  claim every filed in result {
+    every name in filed.folder { not rules.ignored_tags.has(name) }
+  }
 
   claim every filed in result {
     obeys_hints(filed.link, filed.folder, links_of(result), rules)

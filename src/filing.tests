@@ -1,5 +1,7 @@
 import ./hints
 import ./samples { bookmarks_tagged }
+import ./spelling
+import ./synonyms { Synonyms }
 
 const loose = Rules { max_depth: 3, min_links: 1, threshold: 80 }
 const usual = Rules { ..loose, min_links: 3 }
@@ -52,7 +54,9 @@ test "a link whose folder is too small after others have left goes to another of
 test "an ignored tag names no folder, and doesn't use up a level" {
   groups = [(3, "toread code"), (3, "toread")]
   expect homes(groups, Rules { ..usual, max_depth: 1 }) == "toread=6"
-  expect homes(groups, Rules { ..usual, max_depth: 1, ignored_tags: ["ToRead"] }) == "code=3 =3"
+
+  ignored_tags = spelling.unify(bookmarks_tagged(groups), [], ["ToRead"], Synonyms([])).ignored
+  expect homes(groups, Rules { ..usual, max_depth: 1, ignored_tags }) == "code=3 =3"
 }
 
 fn with_hints(text: Str, rules: Rules = loose) -> Rules {

@@ -75,3 +75,13 @@ test "an ignored tag is matched in any case, and takes no level of the tree" wit
       """
   })
 }
+
+test "a tag is ignored however it's capitalized or typed, but not without its accent"
+    with scenarios {
+  export = export_tagged(["café", "CAFÉ", "cafe\u{301}", "cafe"])
+  tag = each("café", "Café", "CAFE\u{301}")
+  with_export(export, () => {
+    expect run_command("in -o out -r lost --min-links 1 --ignore {tag}").stderr
+      .starts_with("cafe (1)\nUnsorted (3)\n")
+  })
+}

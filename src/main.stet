@@ -190,8 +190,18 @@ fn organize(bookmarks: [Bookmark], given: [Hint], options: Options) -> List<fili
     }
   }
 
+  // No folder is named for a tag that --ignore names, in whatever spelling.
+  claim if succeeds {
+    any spelling.unify(_, _, ignored, same) returned _ {
+      every filed in result {
+        every name in filed.folder { is_none_of(name, ignored, same) }
+      }
+    }
+  }
+
   ignored = options.ignore.map(tag => entries.one_line(tag))
-  unified = spelling.unify(bookmarks, given, ignored, Synonyms(given))
+  same = Synonyms(given)
+  unified = spelling.unify(bookmarks, given, ignored, same)
   rules = filing.Rules {
     max_depth: options.depth,
     min_links: options.min_links,
@@ -206,7 +216,24 @@ fn organize(bookmarks: [Bookmark], given: [Hint], options: Options) -> List<fili
     )
   }
 
-  filing.organize(unified.bookmarks, rules)
+  collection = filing.organize(unified.bookmarks, rules)
+  prove every filed in collection {
+    every name in filed.folder { is_none_of(name, ignored, same) }
+  } by {
+    prove filed.link.tags.has(name)
+    prove any bookmark in unified.bookmarks { bookmark.tags.has(name) }
+    prove not unified.ignored.has(name)
+  }
+
+  collection
+}
+
+spec fn is_none_of(tag: Text, others: [Text], same: Synonyms) -> Bool {
+  if same.key(tag) returns key {
+    every other in others {
+      if same.key(other) returns other_key { other_key != key }
+    }
+  }
 }
 
 spec fn is_asked_for(rules: filing.Rules, options: Options, unified: spelling.Unified) -> Bool {

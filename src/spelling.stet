@@ -25,6 +25,13 @@ pub fn unify(bookmarks: [Bookmark], given: [Hint], ignored: [Text], same: Synony
       and is_respelled(result.ignored, ignored, usual)
   }
 
+  // A bookmark's tag is then among the ignored just if it was named in some spelling.
+  claim every after in result.bookmarks {
+    every tag in after.tags {
+      result.ignored.has(tag) == any named in ignored { same.key(named) == same.key(tag) }
+    }
+  }
+
   usual = usual_spellings(bookmarks, named_tags(given, ignored), same)
   Unified {
     bookmarks: bookmarks.map(each => Bookmark { ..each, tags: respell(each.tags, usual) }),
