@@ -60,7 +60,7 @@ test "an ignored tag names no folder, and doesn't use up a level" {
 }
 
 fn with_hints(text: Str, rules: Rules = loose) -> Rules {
-  Rules { ..rules, hinted: Placement(hints.parse(text)) }
+  Rules { ..rules, hinted: Placement(hints.parse("hints", text)) }
 }
 
 test "a weak tag comes after the others, and then the rarest wins, and then the first by name" {

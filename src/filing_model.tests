@@ -169,7 +169,7 @@ fn hints_of(corrections: [Correction]) -> List<Hint> {
     :weak(tag) => "weak: {tag.name}"
   })
 
-  hints.parse(lines.join("\n"))
+  hints.parse("hints", lines.join("\n"))
 }
 
 // Most lists of hints clash, so this leaves out those that clash with the ones before them.

@@ -2,7 +2,7 @@ import ./hints
 import ./samples { links_tagged }
 
 fn lineage_of(tag: Str, groups: [(Int, Str)], threshold: Percent = 80, given: Str = "") -> Text {
-  hinted = Placement(hints.parse(given))
+  hinted = Placement(hints.parse("hints", given))
   tags = infer(links_tagged(groups), threshold, hinted, (other, _) => other != "unwanted")
   tags.nesting.lineage(tag).join("/")
 }

@@ -48,8 +48,6 @@ type Exports = List<cli.File> where it.size > 0
 // This is a list so that a second file is refused. Otherwise it would silently replace the first.
 type HintsFiles = List<cli.File> where it.size <= 1, "can only be given once"
 
-fn Options.hints_file(self) -> cli.File? { @hints.first() }
-
 data Failure { kind: FailureKind, message: Text }
 
 table FailureKind | exit_code: u8 {
@@ -70,10 +68,19 @@ fn main() -> u8 {
   }
 
   run(options) catch e {
-    return io.report(e.kind.exit_code, "tagfolders: {system.unquoted_line(e.message)}")
+    return match e {
+      Failure(failure) => stop(failure.kind, failure.message)
+      BadHint(bad) => stop(:bad_argument, "{bad.file_name}: line {bad.line_number}: {bad.message}")
+    }
   }
 
   0
+}
+
+fn stop(kind: FailureKind, message: Str) -> u8 {
+  claim result != 0
+
+  io.report(kind.exit_code, "tagfolders: {system.unquoted_line(message)}")
 }
 
 // The generated help says that any list can be repeated.
@@ -98,11 +105,6 @@ fn run(options: Options) {
 
   claim never uses files except [files.read, save]
 
-  // No hints file that the command line names is passed over.
-  claim before read_hints(file) {
-    every named in options.hints { file is some(read) and identical(read, named) }
-  }
-
   // What's filed is all that was read, by the rules that the user asked for.
   claim organize.calls.size <= 1
   claim before organize(bookmarks, given, asked) {
@@ -115,9 +117,7 @@ fn run(options: Options) {
             identical(bookmarks, read)
           }
       })
-      and any read_hints(file) returned read {
-        identical(file, options.hints_file()) and given == read
-      }
+      and any read_hints(files) returned read { identical(files, options.hints) and given == read }
   }
 
   // Both files are saved, and they're made from the same filed links.
@@ -144,13 +144,10 @@ fn run(options: Options) {
   claim if succeeds { save.calls.size == 2 and save never failed }
 
   check_outputs(options)
-  given = read_hints(options.hints_file())
+  given = read_hints(options.hints)
   var bookmarks = read_exports(options.exports)
   if options.strip_tracking { tracking.clean_all(edit bookmarks) }
-  collection = organize(bookmarks, given, options) catch e {
-    fail hint_failure(options.hints_file(), e)
-  }
-
+  collection = organize(bookmarks, given, options)
   totals = describe_totals(bookmarks.size, collection)
 
   // The report goes first, so that there's never a new bookmark file without one.
@@ -251,7 +248,7 @@ fn check_outputs(options: Options) {
     refuse_overlap(options.report, file, "--report would overwrite an export")
   }
 
-  if options.hints_file() is some(file) {
+  for file in options.hints {
     refuse_overlap(options.out, file, "--out would overwrite the hints file")
     refuse_overlap(options.report, file, "--report would overwrite the hints file")
   }
@@ -271,34 +268,28 @@ fn refuse_overlap(output: cli.File, other: cli.File, message: Str) {
   if is_same { fail Failure { kind: :bad_argument, message } }
 }
 
-fn read_hints(file: cli.File?) -> List<Hint> {
-  // A hints file that can't be read is never passed over.
-  claim before hints.parse(text) {
+fn read_hints(files: HintsFiles) -> List<Hint> {
+  // No hints file that's named is passed over, even if it can't be read.
+  claim before hints.parse(_, text) {
     any io.read_text(path, _) returned read {
-      text == read and file is some(named) and identical(path, named.path())
+      text == read and every named in files { identical(path, named.path()) }
     }
   }
 
   claim if succeeds {
-    if file is none {
+    if files.is_empty() {
       result.is_empty()
     } else {
       last hints.parse returned given and given == result
     }
   }
 
-  path = file?.path() else return []
-  hints.parse(io.read_text(path)) catch e {
-    fail match e {
-      BadHint(bad) => hint_failure(file, bad)
-      io.Error(cause) => Failure { kind: :bad_argument, message: cause.unquoted() }
-    }
+  file = files.first() else return []
+  text = io.read_text(file.path()) catch e {
+    fail Failure { kind: :bad_argument, message: e.unquoted() }
   }
-}
 
-fn hint_failure(file: cli.File?, bad: BadHint) -> Failure {
-  name = file?.text() else panic("there are no hints without a file")
-  Failure { kind: :bad_argument, message: "{name}: line {bad.line_number}: {bad.message}" }
+  hints.parse(file.text(), text)
 }
 
 fn read_exports(files: [cli.File]) -> List<Bookmark> {

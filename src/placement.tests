@@ -1,6 +1,6 @@
 import ./hints { BadHint }
 
-fn placement_of(text: Str) -> Placement { Placement(hints.parse(text)) }
+fn placement_of(text: Str) -> Placement { Placement(hints.parse("hints", text)) }
 
 test "a nest places each tag but its first, and nests join up" {
   placement = placement_of("nest: c, d\nnest: a, b, c")
@@ -25,5 +25,5 @@ test "a nest that clashes with another hint is refused" {
     ("weak: a\nnest: a, b", 2, `"a" is weak, so it can't be in a nest`),
     ("nest: a, b\nweak: b", 1, `"b" is weak, so it can't be in a nest`),
   )
-  expect placement_of(text) fails BadHint { line_number, message: "{message}" }
+  expect placement_of(text) fails BadHint { file_name: "hints", line_number, message: "{message}" }
 }

@@ -1,7 +1,7 @@
 import ./samples { bookmarks_tagged }
 
 fn unified(groups: [(Int, Str)], text: Str = "") -> Text {
-  given = hints.parse(text)
+  given = hints.parse("hints", text)
   bookmarks = unify(bookmarks_tagged(groups), given, [], Synonyms(given)).bookmarks
   bookmarks.flat_map(bookmark => bookmark.tags).join(" ")
 }
@@ -23,7 +23,7 @@ test "a same hint's first spelling wins, even if no link has it" {
 }
 
 test "the other hints take the links' spelling" {
-  given = hints.parse("nest: Code, JS\ntop: Code\nsame: javascript, js")
+  given = hints.parse("hints", "nest: Code, JS\ntop: Code\nsame: javascript, js")
   after = unify(bookmarks_tagged([(1, "code")]), given, ["CODE", "Js"], Synonyms(given))
   expect after.bookmarks[0].tags == ["code"]
   expect after.hints[0].tags == ["code", "javascript"]
