@@ -1,10 +1,19 @@
 # tagfolders
 
-Turns a freely tagged bookmark collection into a folder tree, by working out which tags belong inside
-others. It saves a bookmark file that a browser can import, and a report of the tags that the folders
-no longer express.
+tagfolders is for moving years of tagged bookmarks to a browser that only has folders. It works out
+which tags belong inside others from how you used them together, merges repeated addresses, and gives
+each link one folder. It saves a bookmark file that a browser can import, and a report of the tags
+that the folders no longer express.
 
-Build it with `stet release -o out/tagfolders`, and then try it:
+## From an export to an imported tree
+
+**1. Export your bookmarks.** You need a bookmark HTML file with `TAGS`, as Firefox and most
+bookmarking services write, or Pinboard's JSON. The steps below use examples/tagged.html.
+
+**2. Build the program.** Run `stet release -o out/tagfolders` in this folder.
+
+**3. Convert the export.** If you have several, name them all, each as a file of its own. The program
+prints the tree, with the number of links in each folder.
 
     $ out/tagfolders examples/tagged.html --out bookmarks.html --report lost-tags.csv
     cooking (4)
@@ -15,29 +24,44 @@ Build it with `stet release -o out/tagfolders`, and then try it:
     Filed 10 links, after merging 1 repeat.
     The report lists 4 lost tags, on 5 links.
 
+**4. Check the result.** The links and the repeats should add up to the number of bookmarks that you
+exported, which is 11 here. If they don't, see [Limits of reading](#limits-of-reading). The report has
+a row for each tag that's missing from a link's folder path.
+
     $ head -3 lost-tags.csv
     tag,folder,address,title
     django,programming > python,https://code.example/django,Django tutorial
     rust,programming,https://code.example/ownership,Ownership
 
-Give it one or more exports. Each is a bookmark HTML file with `TAGS`, as Firefox and most
-bookmarking services write, or Pinboard's JSON. A file that holds two exports is refused, so give
-them separately.
+If you don't like the tree, change the [options](#options) or [correct it](#correcting-the-tree), and
+run the command again. Your exports are never changed.
+
+**5. Import bookmarks.html.** Open your browser's bookmark manager, and choose to import bookmarks
+from an HTML file.
+
+Each link keeps its address, title, notes, date and tags, so bookmarks.html can be converted again.
+The export's own folders aren't kept, and don't count as tags. Nor are icons, keywords, or flags such
+as private and unread kept.
+
+## Options
 
 | Option | Default | Meaning |
 |-|-|-|
-| `-o`, `--out FILE` | required | Where to save the bookmark file |
-| `-r`, `--report FILE` | required | Where to save the lost tags, as CSV in UTF-8, with a row for each tag of each link |
-| `--depth N` | 3 | How many levels of folders there may be |
-| `--min-links N` | 3 | The fewest links that a folder may hold, counting its subfolders |
-| `--threshold PERCENT` | 80 | How many of a tag's links need a broader tag for it to be nested |
-| `--ignore TAG` | | Make no folder for this tag, such as `toread`. It's still reported. Can be repeated |
-| `--hints FILE` | | Correct the tree, as shown below. Can only be given once |
-| `--strip-tracking` | | Take the tracking parameters off addresses, as shown below |
+| `-o`, `--out FILE` | required | Save the bookmark file here. |
+| `-r`, `--report FILE` | required | Save the lost tags here, as CSV in UTF-8. |
+| `--depth N` | 3 | Make at most this many levels of folders. |
+| `--min-links N` | 3 | Make no folder with fewer links than this, counting its subfolders. |
+| `--threshold PERCENT` | 80 | Nest a tag if this share of its links have a broader one. |
+| `--ignore TAG` | | Make no folder for this tag, such as `toread`. It's still reported. |
+| `--hints FILE` | | Correct the tree, as shown below. |
+| `--strip-tracking` | | Take the tracking parameters off addresses, as shown below. |
 
-It exits with 1 if an export is damaged, 2 for a wrong option or hint or a file that can't be read,
-and 3 if an output can't be saved. 100,000 bookmarks take a second or two, and a million take 10 to
-15 seconds and nearly 2 GB.
+You can repeat `--ignore`, but a second `--hints` is refused. If you repeat any other option, its last
+value counts.
+
+The program exits with 1 if an export is damaged, 2 for a wrong option or hint or a file that can't be
+read, and 3 if an output can't be saved. 100,000 bookmarks take a second or two, and a million take 10
+to 15 seconds and nearly 2 GB.
 
 ## How it chooses
 
@@ -117,53 +141,97 @@ Addresses that are the same once they're cleaned become one link, as other repea
 
 ## Limits of reading
 
-An export is read with all its links, addresses and tags, or else it's refused and nothing is saved.
-Some exporters don't escape what they write, so the text can't always settle how to read it. Here are
-the rules for that, and the other limits.
+The program aims to read an export with all its links, addresses and tags, or else to refuse it and
+save nothing. But some exporters don't escape what they write (they leave `<` and `"` as they are, in
+place of `&lt;` and `&quot;`), so the text can't always settle how to read it. Pinboard's JSON has no
+such doubts, so use that if you can.
 
-**Quotes**
-- A link with a stray quote in its address or tags is refused, with its line. But if the quotes happen
-  to make sound attributes, as in `HREF="a?q="x="y"`, they're read as attributes, and the address is
-  cut short. Of two attributes with one name, the first counts.
-- A quoted attribute is taken for the rest of a value if its name has a `/` or `?`. With no space
-  before it, its name can't have any punctuation but `-`, `_`, `:` and `.`.
-- If an address or tags come last in a link, a `">` in its title is taken for the link's real end, so
-  it's refused. That's unless the quote is in the title's own markup or quotation, as in `the ">" sign`.
+### A link can be lost or changed without a warning
 
-**Two exports in one file**
-- A second export is told by how it starts: a doctype, `<html>` or JSON just after a list or a page
-  ends, Pinboard's posts at the end of the file, or a header that leads straight to a list of links
-  anywhere. So a title or a note that holds such a header is refused too. A bookmarklet that does
-  isn't, and nor is a whole web page inside an export's list.
-- A second list with no doctype, `<html>` or `<TITLE>` is read as more of the first export. A note
-  that ends in `<DL><p>` is taken to open such a list, so the file is refused if that's never closed.
-- Any other text before or after an export's lists, such as a CSV file, is passed over.
+Keep your export, and compare the totals with the number of bookmarks that you expect. That shows a
+lost link, but not a changed address.
 
-**Titles and notes**
-- A title runs to the last `</A>` on the line that has the first, unless its entry ends sooner. So a
-  page's second link on that line is part of the first's title.
-- A note ends where its list does, or at the next entry. A link or a whole list inside it stays there.
-- A link in a title or a note is read as a bookmark if it has a date or tags, follows a `<DT>`, or is
-  introduced just as the bookmark before it was (by `<li>`, or by nothing), since an extra link does
-  less harm than a lost one. So is a bookmark that's commented out just after a note, and a link on a
-  later line of a title that already has one.
-- In a web page, any `</dl>` that the note didn't open ends it. A file counts as a page if it hasn't
-  the bookmark doctype, and its first `<dl>` has no `<p>` after it and is in lowercase or in `<html>`.
-- In an export, such a `</dl>` is part of the note if words follow it, unless it's written as a list's
-  end is. That's a `</DL><p>` that's alone on its line or before a tag, or a `</DL>` that's before a
-  tag and either starts its line or follows `</dd>`. A note with one of those is cut short there, and
-  if the list ends in another way, the note takes in what follows, or the export is refused.
+**Some damaged files pass as whole.** The links that are missing from them go unnoticed. If the totals
+are too low, export your bookmarks again. These can pass:
+- A web page is cut short, but has a whole `<dl>` list before the cut.
+- Whole entries are missing from the middle of a file.
+- An export is cut in a note or just after a folder, and a note has an unescaped `</dl>` that looks
+  like the file's own. It does if it closes no list of the note's, is in capitals, or has a `<p>` after
+  it.
 
-**Damage that can pass**
-- An export that's cut in a note or just after a folder can pass, if a note has an unescaped `</dl>`
-  that looks like the file's own: it closes no list of the note's, is in capitals, or has a `<p>`
-  after it.
-- A web page that's cut short can pass, if it has a whole `<dl>` before the cut. So can a file with
-  whole entries missing from its middle.
-- If an export's header names no character set, an unescaped `<meta charset>` in a title or a note
-  sets it for the whole file, which can garble accents in addresses and tags.
+**A `<meta charset>` in a title or a note can garble accents.** If it's unescaped, and the export's
+header names no character set, it sets one for the whole file. Then `café` can become `cafÃ©` in every
+address and tag. To prevent that, name the file's real character set at its top, as in
+`<META CHARSET="UTF-8">`.
+
+**A page's relative addresses are saved as they're written.** They won't open from a browser's
+bookmarks, and two sites' `about.html` become one link. Write such addresses out in full first.
+
+**A stray quote can cut an address short.** Most are refused, but in `HREF="a?q="x="y"` the quotes
+happen to make sound attributes, so the address is read as `a?q=`. Of two attributes with one name,
+the first counts. Write each quote inside an address or a tag as `&quot;`.
+
+**A page's second link on a line can become part of the first's title.** A title runs to the last
+`</A>` on the line that has the first one, unless its entry ends sooner. Put each link on a line of its
+own.
+
+**Text before or after an export's lists is passed over,** unless it's recognized as a second export.
+So the links of a CSV file that was joined to an export are lost. Keep each export in its own file.
+
+**A note can end in the wrong place.** A note ends where its list does, or at the next entry, and a
+link or a whole list inside it stays in it. So a note that ends too late can take in links, and one
+that ends too soon loses words. To prevent both, write each `<` in a note as `&lt;`. A `</dl>` that the
+note didn't open is read in these ways:
+- In a web page, it always ends the note. A file counts as a page if it lacks the bookmark doctype, and
+  its first `<dl>` has no `<p>` after it and is either in lowercase or inside `<html>`.
+- In an export, it's part of the note if words follow it, unless it's written as a list's end is. That
+  means a `</DL><p>` that's alone on its line or comes before a tag, or a `</DL>` that comes before a
+  tag and either starts its line or follows `</dd>`. A note that has one of those is cut short there.
+- If an export's list really ends in some other way, the note takes in what follows, or the export is
+  refused.
+
+### An extra link can appear
+
+An extra link does less harm than a lost one, and you can delete it after the import. A link inside a
+title or a note is read as a bookmark in these cases:
+- It has a date or tags, or follows a `<DT>`.
+- It's introduced just as the bookmark before it was, by `<li>` or by nothing.
+- It's a bookmark that's commented out just after a note.
+- It's on a later line of a title that already has a link.
+
+### A sound export can be refused
+
+Nothing is saved then, so you can mend the file and run the command again.
+
+**A link seems to have a stray quote in its address or tags.** The message gives its line, where you
+can write the quote as `&quot;` or remove the attribute. Besides real stray quotes, these are refused:
+- A quoted attribute has a `/` or `?` in its name, so it's taken for the rest of a value. If there's no
+  space before it, its name can't have any punctuation but `-`, `_`, `:` and `.`.
+- The address or the tags come last in a link, and its title has a `">`, which is taken for the link's
+  real end. A quote in the title's own markup or quotation is fine, as in `the ">" sign`.
+
+**A file seems to hold a second export.** If it does, give the two as separate files. There are three
+signs of one:
+1. A doctype, `<html>` or JSON starts just after a list, a page or some JSON ends.
+2. The file ends with Pinboard's posts.
+3. A header that isn't the file's own leads straight to a list of links.
+
+So a title or a note that holds such a header is refused too, until you escape it. A bookmarklet may
+hold one, and an export's list may hold a whole web page. A second list with no doctype, `<html>` or
+`<TITLE>` is read as more of the first export.
+
+**A note ends in `<DL><p>`.** That's taken to open such a second list, so the file is refused as cut
+short if the list is never closed. Escape the note's `<`.
+
+**A file is given as `<(cmd)`.** That's refused with "access is denied". A pipe to `/dev/stdin` works,
+as in `cmd | out/tagfolders /dev/stdin -o bookmarks.html -r lost-tags.csv`.
 
 ## What's proved, and what's tested
+
+A proof covers every input, while a test only covers those that it tries. `stet prove` checks the
+proofs, and `stet test --scripts` runs the tests.
+
+### Proved
 
 The proofs hold for any bookmarks, hints and options, once those have been read. Reading them is only
 tested, so a misread export can still lose or change a link, an address or a tag, as the limits above
@@ -194,9 +262,10 @@ show. The proofs don't rule out a crash or running out of memory.
 **Filing**
 - Any tag that's on at least `--min-links` links and isn't ignored can have a folder, and no other
   can.
-- Unless a hint places it, such a tag goes inside the least used one that's broader than it, or at the
-  top if there's none. Weak tags don't count for this, and a tag that ends up inside it may be passed
-  over. No tag is inside itself.
+- No tag that `--ignore` names gets a folder, in any spelling that counts as that tag.
+- Unless a hint places it, a tag that can have a folder goes inside the least used one that's broader
+  than it, or at the top if there's none. Weak tags don't count for this, and a tag that ends up inside
+  it may be passed over. No tag is inside itself.
 - A link's folders are all named for its own tags, follow that nesting, and are no deeper than the
   limit.
 - Every folder but the unsorted one holds at least `--min-links` links, counting its subfolders.
@@ -218,25 +287,27 @@ show. The proofs don't rule out a crash or running out of memory.
 - The hints that are used come from the only hints file that the options name.
 - Nothing is saved to a file until it has passed a comparison with every export and the hints file.
 
-**Only tested**
-- Reading the exports, and noticing that one is damaged, is in another format, has a stray quote or
-  has a second export joined to it. Generated exports in several layouts, with unescaped markup in
-  their titles, notes and folder names, have to give exactly their own links. They were written from
-  knowledge of the formats, and no real export has been tried.
-- Deciding which addresses are the same, and which spellings are one tag without a hint. Case is
+### Only tested
+
+- Reading the exports is only tested, and so is noticing that one is damaged, is in another format,
+  has a stray quote or has a second export joined to it. Generated exports in several layouts, with
+  unescaped markup in their titles, notes and folder names, have to give exactly their own links. They
+  were written from knowledge of the formats, and no real export has been tried.
+- Tests check which addresses are the same, and which spellings are one tag without a hint. Case is
   ignored, which joins `Maße` and `Masse` as well as `Python` and `python`.
-- Which title, notes and spellings a merged link keeps.
-- Reading the lines of a hints file, which hints are refused and at what line, and printing the
-  warnings.
-- Ties between parents, which tag gives way to avoid a circle, and the choice between equally deep
-  folders or between weak ones. The whole filing is compared with a slow model, with and without
-  hints.
-- The order of folders, links and rows, and the outline and totals that are printed.
-- Turning a row into CSV, and that an importer understands the format. Both files are read back on
-  generated input, but the bookmark file hasn't been tried in a real browser.
-- Reading the command line, which includes refusing a second `--hints`. The comparison that tells
-  whether two names are one file, and refusing one file as both `--out` and `--report`.
-- Writing each file to the disk, whole or not at all.
+- Tests check which title, notes and spellings a merged link keeps.
+- Tests check how the lines of a hints file are read, which hints are refused and at what line, and
+  that the warnings are printed.
+- The whole filing is compared with a slow model, with and without hints. That covers ties between
+  parents, which tag gives way to avoid a circle, and the choice between equally deep folders or
+  between weak ones.
+- Tests check the order of folders, links and rows, and the outline and totals that are printed.
+- Both files are read back on generated input, to check that a row becomes sound CSV and that an
+  importer understands the format. The bookmark file hasn't been tried in a real browser.
+- Tests check how the command line is read, which includes refusing a second `--hints`. They also
+  check the comparison that tells whether two names are one file, and that one file is refused as both
+  `--out` and `--report`.
+- Tests check that each file is written to the disk whole or not at all.
 
 test/rules.py, which needs Python 3, checks the rules again with Python's own readers, on the files
 that the built program saves for 100,000 bookmarks, with and without hints. It also adds tracking to
