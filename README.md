@@ -59,9 +59,9 @@ as private and unread kept.
 You can repeat `--ignore`, but a second `--hints` is refused. If you repeat any other option, its last
 value counts.
 
-The program exits with 1 if an export is damaged, 2 for a wrong option or hint or a file that can't be
-read, and 3 if an output can't be saved. 100,000 bookmarks take a second or two, and a million take 10
-to 15 seconds and nearly 2 GB.
+The program exits with 1 if an export is cut short or otherwise damaged, 2 for a wrong option or hint
+or a file that can't be read, and 3 if an output can't be saved. 100,000 bookmarks take a second or
+two, and a million take 10 to 15 seconds and nearly 2 GB.
 
 ## How it chooses
 
