@@ -65,6 +65,7 @@ pub fn arrange(bookmarks: [Bookmark], given: [Hint], options: Options) -> Arrang
   prove every filed in collection {
     every name in filed.folder { is_none_of(name, ignored, same) }
   } by {
+    // The name is some bookmark's tag, which filing didn't find among the ignored ones.
     prove filed.link.tags.has(name)
     prove any bookmark in unified.bookmarks { bookmark.tags.has(name) }
     prove not unified.ignored.has(name)

@@ -83,7 +83,6 @@ fn file_all(all_links: [Link], rules: Rules) -> List<FiledLink> {
   collection =
     List.filled_by(all_links.size, i => FiledLink { link: all_links[i], folder: homes[i] })
   prove identical(links_of(collection), all_links)
-  prove collection.map(filed => filed.folder) == homes
   prove every folder: FolderPath {
     count_under(collection, folder) == homes_under(homes, folder)
   }
