@@ -180,8 +180,8 @@ So the links of a CSV file that was joined to an export are lost. Keep each expo
 
 **A note can end in the wrong place.** A note ends where its list does, or at the next entry, and a
 link or a whole list inside it stays in it. So a note that ends too late can take in links, and one
-that ends too soon loses words. To prevent both, write each `<` in a note as `&lt;`. A `</dl>` that the
-note didn't open is read in these ways:
+that ends too soon loses words. To prevent both, write each `<` in a note as `&lt;`, and end each list
+with `</DL><p>` on a line of its own. A `</dl>` that the note didn't open is read in these ways:
 - In a web page, it always ends the note. A file counts as a page if it lacks the bookmark doctype, and
   its first `<dl>` has no `<p>` after it and is either in lowercase or inside `<html>`.
 - In an export, it's part of the note if words follow it, unless it's written as a list's end is. That
